@@ -1,0 +1,20 @@
+# Notes
+
+## Open questions about the spec
+- **Which lengths are supported?** The spec names none. We take 0 to 8,188 bytes, the most whose
+  bits, with the checksum's, can be numbered in 16 bits. Wider numbers would double the shuffle's table.
+- **Does a frame that arrives intact take a round?** We say no: the checksum is tried before the
+  first round too, and such a frame reports 0 rounds.
+- **How does the receiver learn the length and the seed?** We leave that to the caller's link
+  layer. Neither is sent.
+
+## Rules that must always hold
+1. Two stations with the same frame length and seed get the same shuffle, and it never loses or
+   repeats a bit.
+2. Bits that are neighbors in the frame are never neighbors after the shuffle.
+3. A frame that meets no noise comes back exactly, whatever its length.
+4. I'm never handed a frame that failed its checksum.
+5. Decoding stops at the first round that passes the checksum, never runs past my round limit, and
+   tells me truly how many rounds it ran.
+6. Frames get through a path that's too weak for a plain checksum.
+7. Nothing that comes over the air can crash the decoder, hang it, or make it use more memory.
