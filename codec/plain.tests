@@ -30,3 +30,67 @@ pub fn convolve(inputs: [Int]) -> Encoded {
   tail.extend([0, 0])
   Encoded { parity, tail }
 }
+
+// A decoder that works on one step at a time, in integers too wide to saturate.
+
+pub data Evidence { input: Int, parity: Int }
+pub data Conclusion { decision: Int, advice: Int }
+
+const ruled_out = -1_000_000_000
+
+pub fn any_state() -> List<Int> { List.filled(8, 0) }
+
+pub fn only_state_zero() -> List<Int> {
+  List.filled_by(8, state => if state == 0 { 0 } else { ruled_out })
+}
+
+data Branch { from: Int, to: Int, input: Int, parity: Int }
+
+const branches = List.filled_by(16, at => branch_from(at / 2, at % 2))
+
+fn branch_from(state: Int, input: Int) -> Branch {
+  var register = Register { first: state / 4, second: state / 2 % 2, third: state % 2 }
+  parity = register.shift(input)
+  Branch {
+    from: state,
+    to: 4 * register.first + 2 * register.second + register.third,
+    input,
+    parity,
+  }
+}
+
+fn Branch.score(self, evidence: Evidence) -> Int {
+  @input * evidence.input + @parity * evidence.parity
+}
+
+// `forward` has the scores after the last step, and `backward` those before the first.
+pub data Sweep { conclusions: List<Conclusion>, forward: List<Int>, backward: List<Int> }
+
+pub fn sweep(steps: [Evidence], at_start: List<Int>, at_end: List<Int>) -> Sweep {
+  var forward: List<List<Int>> = [at_start]
+  for at, evidence in steps {
+    var later = List.filled(8, ruled_out)
+    for branch in branches {
+      later[branch.to] = max(later[branch.to], forward[at][branch.from] + branch.score(evidence))
+    }
+
+    forward.push(later)
+  }
+
+  var backward = at_end, conclusions = List<Conclusion>()
+  for at, evidence in reverse steps {
+    var earlier = List.filled(8, ruled_out), best = [ruled_out, ruled_out]
+    for branch in branches {
+      rest = branch.score(evidence) + backward[branch.to]
+      earlier[branch.from] = max(earlier[branch.from], rest)
+      best[branch.input] = max(best[branch.input], forward[at][branch.from] + rest)
+    }
+
+    backward = earlier
+    learned = best[1] - best[0] - evidence.input
+    advice = learned.sign() * min((3 * learned.abs()).ceil_div(4), 511)
+    conclusions.push(Conclusion { decision: Int(best[1] > best[0]), advice })
+  }
+
+  Sweep { conclusions: conclusions.reversed(), forward: forward[steps.size], backward }
+}

@@ -14,6 +14,13 @@ pub inline fn next_state(state: State, input: Bit) -> State {
   ((input ^ feedback(state)) << 2) | (state >> 1)
 }
 
+// The state from which `input` leads to this one.
+pub inline fn previous_state(state: State, input: Bit) -> State {
+  claim next_state(result, input) == state
+
+  ((state & 3) << 1) | (((state >> 2) ^ state ^ input) & 1)
+}
+
 pub inline fn parity_bit(state: State, input: Bit) -> Bit {
   input ^ feedback(state) ^ (state >> 2) ^ (state & 1)
 }
