@@ -94,3 +94,35 @@ pub fn sweep(steps: [Evidence], at_start: List<Int>, at_end: List<Int>) -> Sweep
 
   Sweep { conclusions: conclusions.reversed(), forward: forward[steps.size], backward }
 }
+
+// The latest scores that were worked out at each edge between windows, by the edge's step.
+pub data Edges { forward: Map<Int, List<Int>> = Map(), backward: Map<Int, List<Int>> = Map() }
+
+// Sweeps a whole trellis as up to 16 stripes of 32-step windows: the first window of every stripe,
+// then the second, and so on.
+pub fn sweep_in_windows(steps: [Evidence], edit edges: Edges) -> List<Conclusion> {
+  edges.forward[0] = only_state_zero()
+  edges.backward[steps.size] = only_state_zero()
+  stripe_size = max(steps.size.ceil_div(16), 32)
+  var conclusions = List.filled(steps.size, Conclusion { decision: 0, advice: 0 })
+  for offset in 0..stripe_size by 32 {
+    known = copy edges
+    for stripe in 0..16 {
+      start = stripe * stripe_size + offset
+      end = min(min(start + 32, (stripe + 1) * stripe_size), steps.size)
+      if start >= end { continue }
+
+      swept = sweep(
+        steps[start..end],
+        known.forward.get(start) else any_state(),
+        known.backward.get(end) else any_state(),
+      )
+
+      conclusions[start..end].copy_from(swept.conclusions)
+      edges.forward[end] = swept.forward
+      edges.backward[start] = swept.backward
+    }
+  }
+
+  conclusions
+}

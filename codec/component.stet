@@ -1,0 +1,124 @@
+// One of the two decoders that take turns. It cuts its trellis into a stripe for each lane, and
+// slides a window along all the stripes together.
+//
+// Forward scores carry on from window to window. The other scores at a window's edges aren't known
+// when they're needed, so it uses the latest ones that the neighboring window left there.
+
+import ./interleaver { BitCount }
+import ./trellis { state_count, tail_steps }
+import ./window {
+  Belief, Scores, Window, advice, impossible, lane_count, unknown_states, window_steps,
+}
+
+// What was received for the block's bits, in the block's own order, and for one encoder's parity
+// and tail.
+pub data Received { block: [i8], parity: [i8], tail: [i8] }
+  where parity.size == block.size and tail.size == 2 * tail_steps
+
+pub type Component {
+  bits: BitCount,
+  stripe_steps: BitCount,
+  stripe_starts: Scores,      // Forward scores.
+  window_ends: List<Scores>,  // Backward scores.
+} where window_ends.size >= 1 and window_ends.size == stripe_steps.ceil_div(window_steps)
+
+pub fn Component.new(bits: BitCount) -> Component {
+  // A short block leaves some lanes idle, since shorter stripes would correct less.
+  stripe_steps = max((bits + tail_steps).ceil_div(lane_count), window_steps)
+  Component {
+    bits,
+    stripe_steps,
+    stripe_starts: unknown_states(),
+    window_ends: List.filled(stripe_steps.ceil_div(window_steps), unknown_states()),
+  }
+}
+
+// Forgets the last block. All that's known is that the encoder starts and ends in state 0.
+pub fn Component.start_block(edit self) {
+  @stripe_starts = unknown_states()
+  allow_only_state_zero(edit @stripe_starts, 0)
+  for index in 0..@window_ends.size {
+    @window_ends[index] = unknown_states()
+    end = min((index + 1) * window_steps, @stripe_steps)
+    for lane in 0..lane_count {
+      if lane * @stripe_steps + end >= @bits + tail_steps {
+        allow_only_state_zero(edit @window_ends[index], lane)
+      }
+    }
+  }
+}
+
+fn allow_only_state_zero(edit scores: Scores, lane: Size) {
+  require lane < lane_count
+
+  for state in 1..state_count { scores[state][lane] = impossible }
+}
+
+// Replaces the other decoder's beliefs with this one's. `position_of` says which bit of the block
+// went into the encoder at each step. The window is only scratch space.
+pub fn Component.refine(
+  edit self,
+  received: Received,
+  edit beliefs: [Belief],
+  edit window: Window,
+  position_of: fn(Size) -> Size,
+) {
+  require received.block.size == @bits, beliefs.size == @bits
+
+  var forward = copy @stripe_starts
+  for index in 0..@window_ends.size {
+    offset = index * window_steps
+    steps = min(@stripe_steps - offset, window_steps)
+    for lane in 0..lane_count {
+      first = lane * @stripe_steps + offset
+      in_block = (@bits - first).clamp(0, steps)
+      for step in 0..in_block {
+        position = position_of(first + step)
+        window.input[step][lane] = i16(received.block[position]) + advice(beliefs[position])
+        window.parity[step][lane] = received.parity[first + step]
+      }
+
+      for step in in_block..steps {
+        (window.input[step][lane], window.parity[step][lane]) =
+          after_block(received, first + step - @bits)
+      }
+    }
+
+    var backward = copy @window_ends[index]
+    window.decode(steps, edit forward, edit backward)
+    @pass_back(index, backward)
+
+    for lane in 0..lane_count {
+      first = lane * @stripe_steps + offset
+      for step in 0..min(@bits - first, steps) {
+        beliefs[position_of(first + step)] = window.beliefs[step][lane]
+      }
+    }
+  }
+
+  for state in 0..state_count {
+    @stripe_starts[state][1..].copy_from(forward[state][..lane_count - 1])
+  }
+}
+
+// Keeps the backward scores at a window's start for the window before it. For a stripe's first
+// window, that's the last one of the stripe before.
+fn Component.pass_back(edit self, index: Size, backward: Scores) {
+  require index < @window_ends.size
+
+  if index > 0 {
+    @window_ends[index - 1] = backward
+  } else {
+    edit ends = @window_ends[@window_ends.size - 1]
+    for state in 0..state_count {
+      ends[state][..lane_count - 1].copy_from(backward[state][1..])
+    }
+  }
+}
+
+// The evidence for a step's input and parity, counting from the block's end. The stripes run on
+// past the tail, as if the encoder had gone on sending certain zeros.
+inline fn after_block(received: Received, step: Size) -> (i16, i16) {
+  if step >= tail_steps { return (impossible, impossible) }
+  (i16(received.tail[2 * step]), i16(received.tail[2 * step + 1]))
+}
