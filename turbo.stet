@@ -3,9 +3,11 @@
 
 pub module
 
+import ./codec/component { Component, Received }
 import ./codec/interleaver { Interleaver }
 import ./codec/layout
 import ./codec/trellis
+import ./codec/window { Belief, Window, decision }
 
 pub const max_frame_size = layout.max_frame_size
 
@@ -40,18 +42,120 @@ pub fn Encoder.encode(self, frame: [u8]) -> List<u8> fails WrongSize {
   if frame.size != @frame_size { fail WrongSize { expected: @frame_size, actual: frame.size } }
 
   block = concat([frame, layout.checksum(frame).le_bytes()])
-  var first = copy block, second = shuffled(block, @interleaver.order)
+  var first = copy block, second = List.filled(block.size, u8(0))
+  layout.pack_bits(@interleaver.order, edit second, position => layout.is_bit_set(block, position))
   first_tail = trellis.encode_in_place(edit first)
   second_tail = trellis.encode_in_place(edit second)
-  concat([block, first, [first_tail], second, [second_tail]])
+  concat([first, [first_tail], block, second, [second_tail]])
 }
 
-fn shuffled(block: [u8], order: [u16]) -> List<u8> {
-  require order.size == 8 * block.size
+// What the demodulator made of one bit: positive for a 1 and negative for a 0, and further from
+// zero the surer it is. Use 0 for a bit that wasn't heard at all. Only the ratios matter, so the
+// noise level needn't be known. About 32 for a clean bit leaves room both ways.
+pub type SoftBit = i8
 
-  List.filled_by(block.size, at => {
-    var byte: u8 = 0
-    for k in 0..8 { byte |= layout.bit_at(block, order[8 * at + k]) << (7 - k) }
-    byte
-  })
+// For a modem that only gives bytes. Real soft bits cross a path that's about 2 dB weaker.
+pub fn soft_bits(coded: [u8]) -> List<SoftBit> {
+  List.filled_by(8 * coded.size, at => if layout.is_bit_set(coded, at) { i8(32) } else { i8(-32) })
+}
+
+// In a round, each of the two decoders has one turn. A frame that arrives intact takes none.
+pub data Decoded { frame: List<u8>, rounds: Size }
+
+// No round passed the checksum.
+pub data Lost { rounds: Size }
+
+Lost is Shown {
+  fn text(self) -> Text {
+    "the frame was lost after {@rounds.with_noun("round", "rounds")}"
+  }
+}
+
+pub const default_round_limit = 16
+
+// Decodes frames of one size, and holds all the memory for that. One frame never affects the next.
+pub type Decoder {
+  pub readonly frame_size: FrameSize,
+  interleaver: Interleaver,
+  in_order: Component,
+  shuffled: Component,
+  window: Window,
+  beliefs: List<Belief>,  // From whichever decoder had the last turn, in the block's order.
+}
+  where interleaver.order.size == layout.block_bits(frame_size)
+    and beliefs.size == interleaver.order.size
+    and in_order.bits == beliefs.size
+    and shuffled.bits == beliefs.size
+
+pub fn Decoder.new(frame_size: FrameSize, seed: u32) -> Decoder {
+  bits = layout.block_bits(frame_size)
+  Decoder {
+    frame_size,
+    interleaver: Interleaver(bits, seed),
+    in_order: Component(bits),
+    shuffled: Component(bits),
+    window: Window(),
+    beliefs: List.filled(bits, i16(0)),
+  }
+}
+
+// Recovers a frame from a soft bit for each bit that was sent, in the order they were sent.
+pub fn Decoder.decode(
+  edit self,
+  soft: [SoftBit],
+  round_limit: Size = default_round_limit,
+) -> Decoded fails Lost | WrongSize {
+  expected = 8 * coded_size(@frame_size)
+  if soft.size != expected { fail WrongSize { expected, actual: soft.size } }
+
+  var block = List.filled(@frame_size + layout.checksum_size, u8(0)), rounds: Size = 0
+  layout.pack_bits(block_part(soft, 8 * block.size), edit block, heard => heard > 0)
+  while not layout.passes_checksum(block) {
+    if rounds == round_limit { fail Lost { rounds } }
+    if rounds == 0 { @forget_last_frame() }
+    @run_round(soft, edit block)
+    rounds += 1
+  }
+
+  block.truncate(@frame_size)
+  Decoded { frame: block, rounds }
+}
+
+fn Decoder.forget_last_frame(edit self) {
+  @beliefs.fill(0)
+  @in_order.start_block()
+  @shuffled.start_block()
+}
+
+// Gives each decoder a turn, and writes what they then decide into `block`.
+fn Decoder.run_round(edit self, soft: [SoftBit], edit block: [u8]) {
+  require soft.size == 8 * coded_size(@frame_size), 8 * block.size == @beliefs.size
+
+  bits = @beliefs.size
+  order = @interleaver.order[..]
+  @in_order.refine(received(soft, bits, 0), edit @beliefs, edit @window, step => step)
+  @shuffled.refine(
+    received(soft, bits, 2 * bits + layout.tail_bits),
+    edit @beliefs,
+    edit @window,
+    step => order[step],
+  )
+  layout.pack_bits(@beliefs, edit block, belief => decision(belief) == 1)
+}
+
+fn received(soft: [SoftBit], bits: Size, parity_start: Size) -> Received {
+  require max(parity_start, bits) + bits + layout.tail_bits <= soft.size
+
+  tail_start = parity_start + bits
+  Received {
+    block: block_part(soft, bits),
+    parity: soft[parity_start..tail_start],
+    tail: soft[tail_start..tail_start + 2 * trellis.tail_steps],
+  }
+}
+
+fn block_part(soft: [SoftBit], bits: Size) -> [SoftBit] {
+  require 2 * bits + layout.tail_bits <= soft.size
+
+  soft[bits + layout.tail_bits..2 * bits + layout.tail_bits]
 }

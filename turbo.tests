@@ -1,14 +1,13 @@
 import codec
 import crc
+import random
 
 import ./codec/plain
+import ./demo/channel
 
 type ShortFrame = List<u8> where it.size <= 100
 
-test "a transmission is the block, its parity in order, and its parity shuffled" (
-  frame: ShortFrame,
-  seed: u32,
-) {
+test "a transmission is the block between its two parities" (frame: ShortFrame, seed: u32) {
   sum = crc.crc32c(0, concat([u16(frame.size).be_bytes(), frame]))
   block = plain.to_bits(concat([frame, sum.le_bytes()]))
   first = plain.convolve(block)
@@ -16,7 +15,7 @@ test "a transmission is the block, its parity in order, and its parity shuffled"
 
   coded = Encoder(frame.size, seed).encode(frame)
   expect coded.size == coded_size(frame.size)
-  expect plain.to_bits(coded) == block + first.parity + first.tail + second.parity + second.tail
+  expect plain.to_bits(coded) == first.parity + first.tail + block + second.parity + second.tail
 }
 
 test "an encoder refuses a frame of another size" {
@@ -27,11 +26,130 @@ test "an encoder refuses a frame of another size" {
 // These come from a separate encoder, written in Python. If they change, so has the format.
 test "the format on the air stays the same" {
   expect codec.hex(Encoder(5, 73).encode("CQ CQ"))
-    == "43512043516264e48f7b3a4e27834642ecf8c0226bf01dff4fb89934dc"
+    == "7b3a4e27834642ecf8c043512043516264e48f226bf01dff4fb89934dc"
 
   // This seed's first search gets stuck, and the shuffle settles for a smaller spread.
-  expect codec.hex(Encoder(2, 13).encode("CQ")) == "4351872eb66f7b3a858e6d6100f720dcd95afc1c"
+  expect codec.hex(Encoder(2, 13).encode("CQ")) == "7b3a858e6d61004351872eb66ff720dcd95afc1c"
 
   longest = List.filled_by(max_frame_size, at => u8(at % 251))
-  expect crc.crc32(0, Encoder(longest.size, 0xffff_ffff).encode(longest)) == 0xe25aea48
+  expect crc.crc32(0, Encoder(longest.size, 0xffff_ffff).encode(longest)) == 0x2ff13582
+}
+
+test "a noiseless frame comes back exactly, with no rounds" (frame: ShortFrame, seed: u32) {
+  var decoder = Decoder(frame.size, seed)
+  soft = soft_bits(Encoder(frame.size, seed).encode(frame))
+  expect decoder.decode(soft) == Decoded { frame, rounds: 0 }
+  expect decoder.decode(soft, round_limit: 0) == Decoded { frame, rounds: 0 }
+}
+
+test "one round mends a wrong bit anywhere, however faint or loud the signal" {
+  frame = copy each("", "K", "CQ de N0CALL").bytes
+  (zero, one) = each((-1, 1), (-32, 32), (-128, 127))
+  clean = plain.to_bits(Encoder(frame.size, 7).encode(frame))
+  block_bits = 8 * frame.size + 32
+  var decoder = Decoder(frame.size, 7)
+  for wrong in 0..clean.size {
+    soft = List.filled_by(
+      clean.size,
+      at => i8(if (clean[at] == 1) != (at == wrong) { one } else { zero }),
+    )
+    rounds = if block_bits + 8 <= wrong < 2 * block_bits + 8 { 1 } else { 0 }
+    expect decoder.decode(soft) == Decoded { frame, rounds }
+  }
+}
+
+test "either parity alone, with its tail, carries a short frame" {
+  parity_start = each(0, 72)
+  var decoder = Decoder(0, 7), soft = soft_bits(Encoder(0, 7).encode(""))
+  soft[..parity_start].fill(0)
+  soft[parity_start + 40..].fill(0)
+
+  // Without these three bits, only the tail can say how the block ends.
+  soft[parity_start + 29..parity_start + 32].fill(0)
+  expect decoder.decode(soft).frame == []
+}
+
+data Sent { frame: List<u8>, soft: List<SoftBit> }
+
+fn send(encoder: Encoder, snr_db: F64, edit rng: random.Rng) -> Sent {
+  frame = rng.bytes(encoder.frame_size)
+  Sent { soft: channel.transmit(encoder.encode(frame), snr_db, edit rng), frame }
+}
+
+test "frames cross a path that gets more than one bit in ten wrong" {
+  encoder = Encoder(256, 1)
+  var decoder = Decoder(256, 1), rng = random.new(1)
+  for _ in 0..40 {
+    sent = send(encoder, -3.0, edit rng)
+    expect channel.count_wrong_bits(encoder.encode(sent.frame), sent.soft) > sent.soft.size / 10
+    expect decoder.decode(sent.soft).frame == sent.frame
+  }
+}
+
+test "a noisy frame survives a fade over a quarter of it, wherever the code allows" {
+  var decoder = Decoder(256, 1), rng = random.new(2)
+  var sent = send(Encoder(256, 1), 2.0, edit rng)
+  sixteenths = each(0..=12)
+  start = sixteenths * sent.soft.size / 16
+  sent.soft[start..start + sent.soft.size / 4].fill(0)
+  if sixteenths == 10 {
+    // This takes the block's end and most of the second parity. An exact decoder loses it too.
+    expect decoder.decode(sent.soft) fails Lost { .. }
+  } else {
+    expect decoder.decode(sent.soft).frame == sent.frame
+  }
+}
+
+test "decoding stops at the first round that passes, and at any lower limit" {
+  var decoder = Decoder(128, 3), rng = random.new(each(0..6))
+  sent = send(Encoder(128, 3), -3.5, edit rng)
+  decoded = decoder.decode(sent.soft, round_limit: 1000)
+  expect decoded.frame == sent.frame and decoded.rounds >= 2
+  expect decoder.decode(sent.soft, decoded.rounds) == decoded
+  for limit in 0..decoded.rounds {
+    expect outcome(edit decoder, sent.soft, limit) == :lost(Lost { rounds: limit })
+  }
+}
+
+type Outcome = decoded(Decoded) | lost(Lost)
+
+fn outcome(edit decoder: Decoder, soft: [SoftBit], round_limit: Size) -> Outcome {
+  :decoded(decoder.decode(soft, round_limit) catch Lost(lost) { return :lost(lost) })
+}
+
+test "a used decoder answers as a new one does" (seed: u32) {
+  encoder = Encoder(70, seed)
+  var used = Decoder(70, seed), rng = random.new(seed)
+  for snr_db in [-9.0, -3.5, 9.0, -4.0] {
+    sent = send(encoder, snr_db, edit rng)
+    var fresh = Decoder(70, seed)
+    expect outcome(edit used, sent.soft, 8) == outcome(edit fresh, sent.soft, 8)
+  }
+}
+
+test "silence, a stuck carrier and noise aren't frames" {
+  size = each(0, 1, 4, 60, 256)
+  count = 8 * coded_size(size)
+  var decoder = Decoder(size, 0), rng = random.new(3)
+  for level in [0, 127, -128] {
+    expect decoder.decode(List.filled(count, i8(level))) fails Lost { .. }
+  }
+
+  expect decoder.decode(rng.bytes(count).map(byte => i8.wrap(byte))) fails Lost { .. }
+}
+
+test "no block of all zeros or all ones passes the checksum, at any length" {
+  bytes = List.filled(8192, u8(each(0, 0xff)))
+  for size in 4..=8192 { expect not layout.passes_checksum(bytes[..size]) }
+}
+
+test "the wrong seed loses a weak frame" {
+  var decoder = Decoder(256, 2), rng = random.new(1)
+  expect decoder.decode(send(Encoder(256, 1), -3.0, edit rng).soft) fails Lost { .. }
+}
+
+test "a decoder refuses too few or too many soft bits" {
+  var decoder = Decoder(2, 0)
+  expect decoder.decode([]) fails WrongSize { expected: 160, actual: 0 }
+  expect decoder.decode([0; 161]) fails WrongSize { expected: 160, actual: 161 }
 }

@@ -16,7 +16,7 @@ pub data Received { block: [i8], parity: [i8], tail: [i8] }
   where parity.size == block.size and tail.size == 2 * tail_steps
 
 pub type Component {
-  bits: BitCount,
+  pub readonly bits: BitCount,
   stripe_steps: BitCount,
   stripe_starts: Scores,      // Forward scores.
   window_ends: List<Scores>,  // Backward scores.

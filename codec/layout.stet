@@ -1,14 +1,16 @@
 // Where everything is in a transmission. A block is a frame and its checksum, and what's sent is
 //
-//     block | parity of the block | its tail | parity of the shuffled block | its tail
+//     parity of the block | its tail | block | parity of the shuffled block | its tail
 //
-// Each part is whole bytes, and each byte is sent from its highest bit down.
+// Each part is whole bytes, and each byte is sent from its highest bit down. The block goes between
+// the parities so that one fade can't take from both, which would leave some bits with neither.
 
 import crc
 
 import ./interleaver { max_bits }
 
 pub const checksum_size = 4
+pub const tail_bits = 8
 pub const max_frame_size = max_bits / 8 - checksum_size
 
 pub type FrameSize = Int where 0 <= it <= max_frame_size
@@ -25,8 +27,26 @@ pub fn checksum(frame: [u8]) -> u32 {
   crc.crc32c(crc.crc32c(0, u16(frame.size).be_bytes()), frame)
 }
 
-pub inline fn bit_at(bytes: [u8], position: Size) -> u8 {
+pub fn passes_checksum(block: [u8]) -> Bool {
+  require checksum_size <= block.size <= max_frame_size + checksum_size
+
+  frame_size = block.size - checksum_size
+  block.load_le32(frame_size) == checksum(block[..frame_size])
+}
+
+pub inline fn is_bit_set(bytes: [u8], position: Size) -> Bool {
   require position < 8 * bytes.size
 
-  (bytes[position / 8] >> (7 - position % 8)) & 1
+  ((bytes[position / 8] >> (7 - position % 8)) & 1) == 1
+}
+
+// Writes one bit for each item.
+pub simd fn pack_bits<T>(items: [T], edit bytes: [u8], is_one: fn(T) -> Bool) {
+  require items.size == 8 * bytes.size
+
+  for at in 0..bytes.size {
+    var byte: u8 = 0
+    for k in 0..8 { byte |= u8(Int(is_one(items[8 * at + k]))) << (7 - k) }
+    bytes[at] = byte
+  }
 }
