@@ -6,6 +6,7 @@ pub module
 import ./codec/component { Component, Received }
 import ./codec/interleaver { Interleaver }
 import ./codec/layout
+import ./codec/progress { Progress, total_confidence }
 import ./codec/trellis
 import ./codec/window { Belief, Window, decision }
 
@@ -63,11 +64,18 @@ pub fn soft_bits(coded: [u8]) -> List<SoftBit> {
 pub data Decoded { frame: List<u8>, rounds: Size }
 
 // No round passed the checksum.
-pub data Lost { rounds: Size }
+pub data Lost { reason: LossReason, rounds: Size }
+
+// A higher round limit may rescue a frame that's out of rounds, but not one that has stalled.
+pub type LossReason = stalled | out_of_rounds
 
 Lost is Shown {
   fn text(self) -> Text {
-    "the frame was lost after {@rounds.with_noun("round", "rounds")}"
+    rounds = @rounds.with_noun("round", "rounds")
+    match @reason {
+      :stalled => "decoding stalled after {rounds}"
+      :out_of_rounds => "decoding reached its limit of {rounds}"
+    }
   }
 }
 
@@ -108,13 +116,18 @@ pub fn Decoder.decode(
   expected = 8 * coded_size(@frame_size)
   if soft.size != expected { fail WrongSize { expected, actual: soft.size } }
 
-  var block = List.filled(@frame_size + layout.checksum_size, u8(0)), rounds: Size = 0
+  var block = List.filled(@frame_size + layout.checksum_size, u8(0))
   layout.pack_bits(block_part(soft, 8 * block.size), edit block, heard => heard > 0)
+
+  var rounds: Size = 0, progress = Progress()
   while not layout.passes_checksum(block) {
-    if rounds == round_limit { fail Lost { rounds } }
+    if progress.has_stalled() { fail Lost { reason: :stalled, rounds } }
+    if rounds == round_limit { fail Lost { reason: :out_of_rounds, rounds } }
+
     if rounds == 0 { @forget_last_frame() }
     @run_round(soft, edit block)
     rounds += 1
+    progress.record_round(total_confidence(@beliefs))
   }
 
   block.truncate(@frame_size)

@@ -107,7 +107,8 @@ test "decoding stops at the first round that passes, and at any lower limit" {
   expect decoded.frame == sent.frame and decoded.rounds >= 2
   expect decoder.decode(sent.soft, decoded.rounds) == decoded
   for limit in 0..decoded.rounds {
-    expect outcome(edit decoder, sent.soft, limit) == :lost(Lost { rounds: limit })
+    expect outcome(edit decoder, sent.soft, limit)
+      == :lost(Lost { reason: :out_of_rounds, rounds: limit })
   }
 }
 
@@ -152,4 +153,19 @@ test "a decoder refuses too few or too many soft bits" {
   var decoder = Decoder(2, 0)
   expect decoder.decode([]) fails WrongSize { expected: 160, actual: 0 }
   expect decoder.decode([0; 161]) fails WrongSize { expected: 160, actual: 161 }
+}
+
+test "a hopeless frame stalls long before the round limit" {
+  var decoder = Decoder(256, 1), rng = random.new(each(0..4))
+  soft = send(Encoder(256, 1), each(-7.0, -20.0), edit rng).soft
+  :lost(lost) = outcome(edit decoder, soft, 1_000_000) else panic("it was decoded")
+  expect lost.reason == :stalled and 5 <= lost.rounds <= 12
+  expect outcome(edit decoder, soft, lost.rounds) == :lost(lost)
+}
+
+test "failures say what happened" {
+  expect Lost { reason: :stalled, rounds: 5 }.text() == "decoding stalled after 5 rounds"
+  expect Lost { reason: :out_of_rounds, rounds: 1 }.text()
+    == "decoding reached its limit of 1 round"
+  expect WrongSize { expected: 3, actual: 2 }.text() == "expected an input of size 3, but got 2"
 }
