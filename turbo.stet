@@ -113,6 +113,30 @@ pub fn Decoder.decode(
   soft: [SoftBit],
   round_limit: Size = default_round_limit,
 ) -> Decoded fails Lost | WrongSize {
+  claim (fails WrongSize) == (soft.size != 24 * @frame_size + 112)
+
+  // It never runs past the limit, and it reports the rounds that it really ran.
+  claim Decoder.run_round.calls.size <= round_limit
+  claim if succeeds { result.rounds == Decoder.run_round.calls.size }
+  claim if fails Lost(lost) {
+    lost.rounds == Decoder.run_round.calls.size
+      and (lost.reason is :stalled or lost.rounds == round_limit)
+  }
+
+  // Every round is checked, and another one follows only if the check failed.
+  claim layout.passes_checksum.calls.size == Decoder.run_round.calls.size + 1 or fails WrongSize
+  claim before Decoder.run_round(block: decided) {
+    last layout.passes_checksum(decided) returned false
+  }
+
+  // It returns a frame exactly when a check passed, and that's the frame that passed.
+  claim succeeds == (layout.passes_checksum returned true)
+  claim if succeeds {
+    last layout.passes_checksum(checked) returned true
+      and checked.size == @frame_size + 4
+      and result.frame == checked[..@frame_size]
+  }
+
   expected = 8 * coded_size(@frame_size)
   if soft.size != expected { fail WrongSize { expected, actual: soft.size } }
 
@@ -143,6 +167,7 @@ fn Decoder.forget_last_frame(edit self) {
 // Gives each decoder a turn, and writes what they then decide into `block`.
 fn Decoder.run_round(edit self, soft: [SoftBit], edit block: [u8]) {
   require soft.size == 8 * coded_size(@frame_size), 8 * block.size == @beliefs.size
+  claim never allocates
 
   bits = @beliefs.size
   order = @interleaver.order[..]
