@@ -3,9 +3,11 @@
 
 pub module
 
+must not panic
+
 import ./codec/component { Component, Received }
 import ./codec/interleaver { Interleaver }
-import ./codec/layout
+import ./codec/layout { heard_block, is_noiseless }
 import ./codec/progress { Progress, total_confidence }
 import ./codec/trellis
 import ./codec/window { Belief, Window, decision }
@@ -35,11 +37,22 @@ pub type Encoder { pub readonly frame_size: FrameSize, interleaver: Interleaver 
 
 // Any seed will do, as long as the receiver has the same one.
 pub fn Encoder.new(frame_size: FrameSize, seed: u32) -> Encoder {
+  claim result.frame_size == frame_size
+  claim result.interleaver == Interleaver(8 * frame_size + 32, seed)
+  claim terminates
+
   Encoder { frame_size, interleaver: Interleaver(layout.block_bits(frame_size), seed) }
 }
 
 // Returns the bytes to send, each from its highest bit down.
 pub fn Encoder.encode(self, frame: [u8]) -> List<u8> fails WrongSize {
+  claim terminates
+  claim fails == (frame.size != @frame_size)
+  claim if succeeds {
+    result.size == 3 * frame.size + 14
+      and layout.is_block_of(result[frame.size + 5..2 * frame.size + 9], frame)
+  }
+
   if frame.size != @frame_size { fail WrongSize { expected: @frame_size, actual: frame.size } }
 
   block = concat([frame, layout.checksum(frame).le_bytes()])
@@ -57,6 +70,8 @@ pub type SoftBit = i8
 
 // For a modem that only gives bytes. Real soft bits cross a path that's about 2 dB weaker.
 pub fn soft_bits(coded: [u8]) -> List<SoftBit> {
+  claim is_noiseless(result, coded)
+
   List.filled_by(8 * coded.size, at => if layout.is_bit_set(coded, at) { i8(32) } else { i8(-32) })
 }
 
@@ -96,6 +111,10 @@ pub type Decoder {
     and shuffled.bits == beliefs.size
 
 pub fn Decoder.new(frame_size: FrameSize, seed: u32) -> Decoder {
+  claim result.frame_size == frame_size
+  claim result.interleaver == Interleaver(8 * frame_size + 32, seed)
+  claim terminates
+
   bits = layout.block_bits(frame_size)
   Decoder {
     frame_size,
@@ -136,6 +155,16 @@ pub fn Decoder.decode(
       and checked.size == @frame_size + 4
       and result.frame == checked[..@frame_size]
   }
+
+  // A block that arrives intact needs no rounds.
+  claim if soft.size == 24 * @frame_size + 112
+      and layout.has_its_checksum(heard_block(soft, @frame_size)) {
+    succeeds
+      and result.rounds == 0
+      and result.frame == heard_block(soft, @frame_size)[..@frame_size]
+  }
+
+  claim terminates
 
   expected = 8 * coded_size(@frame_size)
   if soft.size != expected { fail WrongSize { expected, actual: soft.size } }

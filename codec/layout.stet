@@ -23,12 +23,14 @@ pub fn coded_size(frame_size: FrameSize) -> Size { 3 * (frame_size + checksum_si
 // empty frame, and a stuck carrier as four bytes of 0xff.
 pub fn checksum(frame: [u8]) -> u32 {
   require frame.size <= max_frame_size
+  claim result == checksum_of(frame)
 
   crc.crc32c(crc.crc32c(0, u16(frame.size).be_bytes()), frame)
 }
 
 pub fn passes_checksum(block: [u8]) -> Bool {
   require checksum_size <= block.size <= max_frame_size + checksum_size
+  claim result == has_its_checksum(block)
 
   frame_size = block.size - checksum_size
   block.load_le32(frame_size) == checksum(block[..frame_size])
@@ -43,10 +45,56 @@ pub inline fn is_bit_set(bytes: [u8], position: Size) -> Bool {
 // Writes one bit for each item.
 pub simd fn pack_bits<T>(items: [T], edit bytes: [u8], is_one: fn(T) -> Bool) {
   require items.size == 8 * bytes.size
+  claim every at in 0..bytes.size { bytes[at] == packed_byte(items, at, is_one) }
 
   for at in 0..bytes.size {
     var byte: u8 = 0
     for k in 0..8 { byte |= u8(Int(is_one(items[8 * at + k]))) << (7 - k) }
     bytes[at] = byte
   }
+}
+
+// The rest is only for the proofs.
+
+spec fn checksum_of(frame: [u8]) -> u32 {
+  crc.crc32c_of(crc.crc32c_of(0, [u8(frame.size / 256 % 256), u8(frame.size % 256)]), frame)
+}
+
+pub spec fn is_block_of(block: [u8], frame: [u8]) -> Bool {
+  block.size == frame.size + 4
+    and block[..frame.size] == frame
+    and block.load_le32(frame.size) == checksum_of(frame)
+}
+
+pub spec fn has_its_checksum(block: [u8]) -> Bool {
+  block.size >= 4 and is_block_of(block, block[..block.size - 4])
+}
+
+pub spec fn packed_byte<T: Exact>(items: [T], at: Int, is_one: fn(T) -> Bool) -> u8 {
+  require 0 <= 8 * at <= items.size - 8
+
+  u8(
+    128 * Int(is_one(items[8 * at]))
+      + 64 * Int(is_one(items[8 * at + 1]))
+      + 32 * Int(is_one(items[8 * at + 2]))
+      + 16 * Int(is_one(items[8 * at + 3]))
+      + 8 * Int(is_one(items[8 * at + 4]))
+      + 4 * Int(is_one(items[8 * at + 5]))
+      + 2 * Int(is_one(items[8 * at + 6]))
+      + Int(is_one(items[8 * at + 7]))
+  )
+}
+
+// Whether every soft bit has the sign of the bit that was sent, at whatever strength.
+pub spec fn is_noiseless(soft: [i8], coded: [u8]) -> Bool {
+  soft.size == 8 * coded.size
+    and every at in 0..soft.size { (soft[at] > 0) == is_bit_set(coded, at) }
+}
+
+// The block that the signs alone spell out.
+pub spec fn heard_block(soft: [i8], frame_size: Int) -> [u8] {
+  require frame_size >= 0, soft.size == 24 * frame_size + 112
+
+  range_list(0, frame_size + 4)
+    .map(at => packed_byte(soft, frame_size + 5 + at, heard => heard > 0))
 }

@@ -1,0 +1,55 @@
+// A law about several calls, which is only here to be proved.
+
+import ./codec/layout { heard_block, is_bit_set, is_noiseless, packed_byte }
+import ./turbo { Decoder, Encoder, SoftBit }
+
+// A noiseless frame returns exactly, whatever its length, the signal's strength, the round limit
+// and the frames that the decoder has had before.
+pub fn round_trip(
+  encoder: Encoder,
+  edit decoder: Decoder,
+  frame: [u8],
+  soft: [SoftBit],
+  round_limit: Size,
+) -> ProofOnly<Bool> {
+  require encoder.frame_size == frame.size, decoder.frame_size == frame.size
+  claim succeeds and result
+
+  coded = encoder.encode(frame)
+  proof block_is_heard(soft, coded, frame.size)
+
+  decoded = decoder.decode(soft, round_limit) catch _ {
+    return proof_only(not is_noiseless(soft, coded))
+  }
+
+  proof_only(not is_noiseless(soft, coded) or (decoded.frame == frame and decoded.rounds == 0))
+}
+
+proof fn block_is_heard(soft: [SoftBit], coded: [u8], frame_size: Int) {
+  require frame_size >= 0, coded.size == 3 * frame_size + 14
+  claim if is_noiseless(soft, coded) {
+    heard_block(soft, frame_size) == coded[frame_size + 5..2 * frame_size + 9]
+  }
+
+  if is_noiseless(soft, coded) {
+    prove every at in 0..frame_size + 4 {
+      heard_block(soft, frame_size)[at] == coded[frame_size + 5 + at]
+    } by {
+      byte_is_heard(soft, coded, frame_size + 5 + at)
+    }
+  }
+}
+
+proof fn byte_is_heard(soft: [SoftBit], coded: [u8], at: Int) {
+  require is_noiseless(soft, coded), 0 <= at < coded.size
+  claim packed_byte(soft, at, heard => heard > 0) == coded[at]
+
+  prove (soft[8 * at] > 0) == ((coded[at] & 128) != 0)
+  prove (soft[8 * at + 1] > 0) == ((coded[at] & 64) != 0)
+  prove (soft[8 * at + 2] > 0) == ((coded[at] & 32) != 0)
+  prove (soft[8 * at + 3] > 0) == ((coded[at] & 16) != 0)
+  prove (soft[8 * at + 4] > 0) == ((coded[at] & 8) != 0)
+  prove (soft[8 * at + 5] > 0) == ((coded[at] & 4) != 0)
+  prove (soft[8 * at + 6] > 0) == ((coded[at] & 2) != 0)
+  prove (soft[8 * at + 7] > 0) == ((coded[at] & 1) != 0)
+}
