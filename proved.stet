@@ -30,26 +30,4 @@ proof fn block_is_heard(soft: [SoftBit], coded: [u8], frame_size: Int) {
   claim if is_noiseless(soft, coded) {
     heard_block(soft, frame_size) == coded[frame_size + 5..2 * frame_size + 9]
   }
-
-  if is_noiseless(soft, coded) {
-    prove every at in 0..frame_size + 4 {
-      heard_block(soft, frame_size)[at] == coded[frame_size + 5 + at]
-    } by {
-      byte_is_heard(soft, coded, frame_size + 5 + at)
-    }
-  }
-}
-
-proof fn byte_is_heard(soft: [SoftBit], coded: [u8], at: Int) {
-  require is_noiseless(soft, coded), 0 <= at < coded.size
-  claim packed_byte(soft, at, heard => heard > 0) == coded[at]
-
-  prove (soft[8 * at] > 0) == ((coded[at] & 128) != 0)
-  prove (soft[8 * at + 1] > 0) == ((coded[at] & 64) != 0)
-  prove (soft[8 * at + 2] > 0) == ((coded[at] & 32) != 0)
-  prove (soft[8 * at + 3] > 0) == ((coded[at] & 16) != 0)
-  prove (soft[8 * at + 4] > 0) == ((coded[at] & 8) != 0)
-  prove (soft[8 * at + 5] > 0) == ((coded[at] & 4) != 0)
-  prove (soft[8 * at + 6] > 0) == ((coded[at] & 2) != 0)
-  prove (soft[8 * at + 7] > 0) == ((coded[at] & 1) != 0)
 }

@@ -96,7 +96,7 @@ Lost is Shown {
 
 pub const default_round_limit = 16
 
-// Decodes frames of one size, and holds all the memory for that. One frame never affects the next.
+// Decodes frames of one size, and holds the working memory. One frame never affects the next.
 pub type Decoder {
   pub readonly frame_size: FrameSize,
   interleaver: Interleaver,

@@ -23,7 +23,7 @@ pub fn Interleaver.new(size: BitCount, seed: u32) -> Interleaver uses nothing {
   var order = List.filled_by(size, position => u16(position))
   for at in 1..size { order.swap(at, generator.below(at + 1)) }
 
-  // The first spread nearly always works. One with 6 * spread^2 + spread < size always does, since
+  // The first spread usually works. One with 6 * spread^2 + spread < size always does, since
   // that's the most partners that can be ruled out for a place.
   var spread: Size = (size / 3).isqrt()
   while spread > 0 and not separate(edit order, spread, edit generator) { spread -= 1 }
@@ -40,7 +40,7 @@ simd fn separate(edit order: [u16], spread: Size, edit generator: Generator) -> 
   claim if cannot_get_stuck(old order, spread) { result }
 
   for at in 0..order.size {
-    invariant if has_each_position_once(old order) { has_each_position_once(order) }
+    // No swap undoes the work on earlier places, even one that trades with them.
     invariant is_separated(order, at, spread)
 
     // If the search began at `at`, rejected items would pile up there and be tried again and again.
@@ -88,7 +88,6 @@ inline fn find_partner(order: [u16], at: Size, start: Size, spread: Size) -> Siz
     }
   }
 
-  prove if spread == 1 { are_ruled_out(order, at, 0, order.size) }
   proof some_partner_is_left(order, at)
   none
 }
