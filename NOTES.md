@@ -18,3 +18,12 @@
    tells me truly how many rounds it ran.
 6. Frames get through a path that's too weak for a plain checksum.
 7. Nothing that comes over the air can crash the decoder, hang it, or make it use more memory.
+
+## Other rules
+- A round makes progress if the decoders' total confidence is more than 1/64 above that of the last
+  round that made progress. Decoding has stalled after four rounds in a row without any.
+- A frame that stalls on the last round that's allowed is reported as stalled.
+- With a round limit of 0, only a frame whose block arrived intact is returned.
+- A bit with no evidence either way is taken to be 0.
+- A lost frame's best guess isn't returned.
+- The seed isn't an address: a strong frame can decode under the wrong one.
