@@ -17,7 +17,7 @@ import radio/turbo
 
 fn main() {
   frame = "CQ de N0CALL"
-  seed = 73  // Both ends have to agree on this, and on the frame's size.
+  seed: u32 = 73  // Both ends have to agree on this, and on the frame's size.
   coded = turbo.Encoder(frame.size, seed).encode(frame)
 
   // A demodulator would supply these. Here every twelfth bit arrives wrong.
@@ -76,9 +76,9 @@ Times on one x86-64 server core with AVX2 (bench/speed.stet). It hasn't been tim
 
 | Frame | Make a decoder | Encode | One round | Decode at -3 dB | A decoder's memory |
 |-|-|-|-|-|-|
-| 16 bytes | 3 µs | 0.13 µs | 1.5 µs | 3 µs | 12 KB |
-| 256 bytes | 36 µs | 1.7 µs | 7 µs | 19 µs | 22 KB |
-| 8,188 bytes | 3.1 ms | 52 µs | 250 µs | 810 µs | 333 KB |
+| 16 bytes | 3.7 µs | 0.15 µs | 1.8 µs | 3.5 µs | 12 KB |
+| 256 bytes | 43 µs | 1.9 µs | 8.3 µs | 23 µs | 22 KB |
+| 8,188 bytes | 3.7 ms | 57 µs | 290 µs | 940 µs | 333 KB |
 
 ## What's proved
 

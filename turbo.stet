@@ -172,8 +172,16 @@ pub fn Decoder.decode(
   var block = List.filled(@frame_size + layout.checksum_size, u8(0))
   layout.pack_bits(block_part(soft, 8 * block.size), edit block, heard => heard > 0)
 
+  // The first check is of the bits just as they were heard.
+  prove block == heard_block(soft, @frame_size)
+  spec is_intact = layout.has_its_checksum(heard_block(soft, @frame_size))
+  spec as_heard = block
+
   var rounds: Size = 0, progress = Progress()
   while not layout.passes_checksum(block) {
+    // An intact block never gets in here.
+    invariant if is_intact { rounds == 0 and block == as_heard }
+
     if progress.has_stalled() { fail Lost { reason: :stalled, rounds } }
     if rounds == round_limit { fail Lost { reason: :out_of_rounds, rounds } }
 
@@ -199,13 +207,12 @@ fn Decoder.run_round(edit self, soft: [SoftBit], edit block: [u8]) {
   claim never allocates
 
   bits = @beliefs.size
-  order = @interleaver.order[..]
-  @in_order.refine(received(soft, bits, 0), edit @beliefs, edit @window, step => step)
+  @in_order.refine(received(soft, bits, 0), edit @beliefs, edit @window, none)
   @shuffled.refine(
     received(soft, bits, 2 * bits + layout.tail_bits),
     edit @beliefs,
     edit @window,
-    step => order[step],
+    @interleaver.order[..],
   )
   layout.pack_bits(@beliefs, edit block, belief => decision(belief) == 1)
 }

@@ -54,16 +54,19 @@ fn allow_only_state_zero(edit scores: Scores, lane: Size) {
   for state in 1..state_count { scores[state][lane] = impossible }
 }
 
-// Replaces the other decoder's beliefs with this one's. `position_of` says which bit of the block
-// went into the encoder at each step. The window is only scratch space.
+// Replaces the other decoder's beliefs with this one's. `shuffle` is the order in which the block's
+// bits were encoded, unless that's their own. The window is only scratch space.
 pub fn Component.refine(
   edit self,
   received: Received,
   edit beliefs: [Belief],
   edit window: Window,
-  position_of: fn(Size) -> Size,
+  shuffle: [u16]?,
 ) {
   require received.block.size == @bits, beliefs.size == @bits
+  require if shuffle is some(order) {
+    order.size == @bits and every i in 0..order.size { order[i] < order.size }
+  }
 
   var forward = copy @stripe_starts
   for index in 0..@window_ends.size {
@@ -73,7 +76,7 @@ pub fn Component.refine(
       first = lane * @stripe_steps + offset
       in_block = (@bits - first).clamp(0, steps)
       for step in 0..in_block {
-        position = position_of(first + step)
+        position = position_of(shuffle, first + step)
         window.input[step][lane] = i16(received.block[position]) + advice(beliefs[position])
         window.parity[step][lane] = received.parity[first + step]
       }
@@ -91,7 +94,7 @@ pub fn Component.refine(
     for lane in 0..lane_count {
       first = lane * @stripe_steps + offset
       for step in 0..min(@bits - first, steps) {
-        beliefs[position_of(first + step)] = window.beliefs[step][lane]
+        beliefs[position_of(shuffle, first + step)] = window.beliefs[step][lane]
       }
     }
   }
@@ -99,6 +102,13 @@ pub fn Component.refine(
   for state in 0..state_count {
     @stripe_starts[state][1..].copy_from(forward[state][..lane_count - 1])
   }
+}
+
+// Which bit of the block went into the encoder at this step.
+inline fn position_of(shuffle: [u16]?, step: Size) -> Size {
+  require if shuffle is some(order) { step < order.size }
+
+  if shuffle is some(order) { order[step] } else { step }
 }
 
 // Keeps the backward scores at a window's start for the window before it. For a stripe's first

@@ -11,7 +11,7 @@ fn expect_plain_conclusions(
 ) {
   bits = component.bits
   var rng = random.new(seed), window = Window(), edges = plain.Edges {}
-  var order = List.filled_by(bits, position => position)
+  var order = List.filled_by(bits, position => u16(position))
   rng.shuffle(edit order)
   soft = List.filled_by(2 * bits + 6, _ => i8(min(draw(edit rng, 128), 127)))
   received = Received { block: soft[..bits], parity: soft[bits..2 * bits], tail: soft[2 * bits..] }
@@ -28,7 +28,7 @@ fn expect_plain_conclusions(
     expected = plain.sweep_in_windows(steps, edit edges)
 
     var beliefs = advised.map(value => i16(2 * value + rng.below(2)))
-    component.refine(received, edit beliefs, edit window, step => order[step])
+    component.refine(received, edit beliefs, edit window, order[..])
     expect expected[..bits] == order.map(position => {
       Conclusion { decision: decision(beliefs[position]), advice: advice(beliefs[position]) }
     })

@@ -11,7 +11,11 @@ pub type BitCount = Int where 0 <= it <= max_bits
 
 // Bit i of the shuffled block is bit order[i] of the original. Two bits that are at most `spread`
 // apart in either one are further apart than that in the other.
+//
+// The claims imply the `where`, but a program that adds this package needs it to see that indexing
+// by `order` is safe.
 pub type Interleaver { pub readonly order: List<u16>, pub readonly spread: Size }
+  where every i in 0..order.size { order[i] < order.size }
   claim has_each_position_once(@order)
   claim is_separated(@order, @order.size, @spread)
 
@@ -21,12 +25,20 @@ pub fn Interleaver.new(size: BitCount, seed: u32) -> Interleaver uses nothing {
 
   var generator = Generator { state: (u64(size) << 32) | u64(seed) }
   var order = List.filled_by(size, position => u16(position))
-  for at in 1..size { order.swap(at, generator.below(at + 1)) }
+  for at in 1..size {
+    invariant every i in 0..order.size { order[i] < order.size }
+
+    order.swap(at, generator.below(at + 1))
+  }
 
   // The first spread usually works. One with 6 * spread^2 + spread < size always does, since
   // that's the most partners that can be ruled out for a place.
   var spread: Size = (size / 3).isqrt()
-  while spread > 0 and not separate(edit order, spread, edit generator) { spread -= 1 }
+  while spread > 0 and not separate(edit order, spread, edit generator) {
+    invariant every i in 0..order.size { order[i] < order.size }
+
+    spread -= 1
+  }
 
   Interleaver { order, spread }
 }
@@ -35,11 +47,15 @@ pub fn Interleaver.new(size: BitCount, seed: u32) -> Interleaver uses nothing {
 // if it reaches a place that no swap can fill.
 simd fn separate(edit order: [u16], spread: Size, edit generator: Generator) -> Bool {
   require order.size <= max_bits
+  require every i in 0..order.size { order[i] < order.size }
+  claim every i in 0..order.size { order[i] < order.size }
   claim if has_each_position_once(old order) { has_each_position_once(order) }
   claim if result { is_separated(order, order.size, spread) }
   claim if cannot_get_stuck(old order, spread) { result }
 
   for at in 0..order.size {
+    invariant every i in 0..order.size { order[i] < order.size }
+
     // No swap undoes the work on earlier places, even one that trades with them.
     invariant is_separated(order, at, spread)
 
