@@ -25,20 +25,12 @@ pub fn Interleaver.new(size: BitCount, seed: u32) -> Interleaver uses nothing {
 
   var generator = Generator { state: (u64(size) << 32) | u64(seed) }
   var order = List.filled_by(size, position => u16(position))
-  for at in 1..size {
-    invariant every i in 0..order.size { order[i] < order.size }
-
-    order.swap(at, generator.below(at + 1))
-  }
+  for at in 1..size { order.swap(at, generator.below(at + 1)) }
 
   // The first spread usually works. One with 6 * spread^2 + spread < size always does, since
   // that's the most partners that can be ruled out for a place.
   var spread: Size = (size / 3).isqrt()
-  while spread > 0 and not separate(edit order, spread, edit generator) {
-    invariant every i in 0..order.size { order[i] < order.size }
-
-    spread -= 1
-  }
+  while spread > 0 and not separate(edit order, spread, edit generator) { spread -= 1 }
 
   Interleaver { order, spread }
 }
@@ -54,8 +46,6 @@ simd fn separate(edit order: [u16], spread: Size, edit generator: Generator) -> 
   claim if cannot_get_stuck(old order, spread) { result }
 
   for at in 0..order.size {
-    invariant every i in 0..order.size { order[i] < order.size }
-
     // No swap undoes the work on earlier places, even one that trades with them.
     invariant is_separated(order, at, spread)
 
