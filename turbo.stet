@@ -53,14 +53,28 @@ pub fn Encoder.encode(self, frame: [u8]) -> List<u8> fails WrongSize {
       and layout.is_block_of(result[frame.size + 5..2 * frame.size + 9], frame)
   }
 
+  // Before the block come its parity and tail, and after it come those of the shuffled block.
+  claim if succeeds {
+    bits = layout.bits_of(result[frame.size + 5..2 * frame.size + 9])
+    trellis.is_encoding_of(result[..frame.size + 5], bits)
+      and trellis.is_encoding_of(result[2 * frame.size + 9..], @interleaver.shuffled(bits))
+  }
+
   if frame.size != @frame_size { fail WrongSize { expected: @frame_size, actual: frame.size } }
 
   block = concat([frame, layout.checksum(frame).le_bytes()])
   var first = copy block, second = List.filled(block.size, u8(0))
   layout.pack_bits(@interleaver.order, edit second, position => layout.is_bit_set(block, position))
+  spec bits = layout.bits_of(block)
+  prove every at in 0..bits.size { layout.bit_at(second, at) == bits[@interleaver.order[at]] }
+  prove layout.bits_of(second) == @interleaver.shuffled(bits)
   first_tail = trellis.encode_in_place(edit first)
   second_tail = trellis.encode_in_place(edit second)
-  concat([first, [first_tail], block, second, [second_tail]])
+  coded = concat([first, [first_tail], block, second, [second_tail]])
+  prove coded[..frame.size + 5] == first + [first_tail]
+  prove coded[frame.size + 5..2 * frame.size + 9] == block
+  prove coded[2 * frame.size + 9..] == second + [second_tail]
+  coded
 }
 
 // What the demodulator made of one bit: positive for a 1 and negative for a 0, and further from

@@ -132,6 +132,12 @@ fn Generator.below(edit self, limit: BitCount) -> Size {
 
 // The rest is only for the proofs.
 
+pub spec fn Interleaver.shuffled(self, bits: [Int]) -> [Int] {
+  require bits.size == @order.size
+
+  @order.map(position => bits[position])
+}
+
 pub spec fn has_each_position_once(order: [u16]) -> Bool {
   every i in 0..order.size {
     order[i] < order.size and every j in 0..i { order[i] != order[j] }

@@ -46,6 +46,7 @@ pub inline fn is_bit_set(bytes: [u8], position: Size) -> Bool {
 pub simd fn pack_bits<T>(items: [T], edit bytes: [u8], is_one: fn(T) -> Bool) {
   require items.size == 8 * bytes.size
   claim every at in 0..bytes.size { bytes[at] == packed_byte(items, at, is_one) }
+  claim every at, item in items { bit_at(bytes, at) == Int(is_one(item)) }
 
   for at in 0..bytes.size {
     var byte: u8 = 0
@@ -55,6 +56,23 @@ pub simd fn pack_bits<T>(items: [T], edit bytes: [u8], is_one: fn(T) -> Bool) {
 }
 
 // The rest is only for the proofs.
+
+// A byte's bits are numbered from its highest.
+pub spec fn bit_of(byte: u8, k: Int) -> Int {
+  require 0 <= k < 8
+
+  Int((byte >> (7 - k)) & 1)
+}
+
+pub spec fn bit_at(bytes: [u8], position: Int) -> Int {
+  require 0 <= position < 8 * bytes.size
+
+  bit_of(bytes[position / 8], position % 8)
+}
+
+pub spec fn bits_of(bytes: [u8]) -> [Int] {
+  range_list(0, 8 * bytes.size).map(position => bit_at(bytes, position))
+}
 
 spec fn checksum_of(frame: [u8]) -> u32 {
   crc.crc32c_of(crc.crc32c_of(0, [u8(frame.size / 256 % 256), u8(frame.size % 256)]), frame)
