@@ -21,7 +21,8 @@
 
 ## Other rules
 - A round makes progress if the decoders' total confidence is more than 1/64 above that of the last
-  round that made progress. Decoding has stalled after four rounds in a row without any.
+  round that made progress, or above 0 if none has. Decoding has stalled after four rounds in a row
+  without any.
 - A frame that stalls on the last round that's allowed is reported as stalled.
 - With a round limit of 0, only a frame whose block arrived intact is returned.
 - A bit with no evidence either way is taken to be 0.

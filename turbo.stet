@@ -8,7 +8,7 @@ must not panic
 import ./codec/component { Component, Received }
 import ./codec/interleaver { Interleaver }
 import ./codec/layout { heard_block, is_noiseless }
-import ./codec/progress { Progress, total_confidence }
+import ./codec/progress { Progress, is_stalled, total_confidence }
 import ./codec/trellis
 import ./codec/window { Belief, Window, decision }
 
@@ -156,6 +156,24 @@ pub fn Decoder.decode(
       and (lost.reason is :stalled or lost.rounds == round_limit)
   }
 
+  // It measures the confidence that each round leaves, and follows the rule for stalling.
+  claim total_confidence.calls.size == Decoder.run_round.calls.size
+  claim before total_confidence(beliefs) {
+    last Decoder.run_round(decoder) returned _ and beliefs == decoder.beliefs
+  }
+
+  claim before Decoder.run_round {
+    confidences_so_far().size == Decoder.run_round.calls.size
+      and not is_stalled(confidences_so_far())
+  }
+
+  claim if fails Lost(lost) {
+    (lost.reason is :stalled) == is_stalled(confidences_so_far())
+  }
+
+  // No frame is given up before it has had four rounds, or all that it's allowed.
+  claim if fails Lost(lost) { lost.rounds >= min(round_limit, 4) }
+
   // Every round is checked, and another one follows only if the check failed.
   claim layout.passes_checksum.calls.size == Decoder.run_round.calls.size + 1 or fails WrongSize
   claim before Decoder.run_round(block: decided) {
@@ -195,6 +213,7 @@ pub fn Decoder.decode(
   while not layout.passes_checksum(block) {
     // An intact block never gets in here.
     invariant if is_intact { rounds == 0 and block == as_heard }
+    invariant progress.confidences == confidences_so_far(), progress.confidences.size == rounds
 
     if progress.has_stalled() { fail Lost { reason: :stalled, rounds } }
     if rounds == round_limit { fail Lost { reason: :out_of_rounds, rounds } }
@@ -247,3 +266,5 @@ fn block_part(soft: [SoftBit], bits: Size) -> [SoftBit] {
 
   soft[bits + layout.tail_bits..2 * bits + layout.tail_bits]
 }
+
+spec fn confidences_so_far() -> [u32] { total_confidence.calls.map(call => call.result else 0) }
