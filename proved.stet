@@ -1,7 +1,7 @@
-// A law about several calls, which is only here to be proved.
+// Laws about several calls, which are only here to be proved.
 
 import ./codec/layout { heard_block, is_bit_set, is_noiseless, packed_byte }
-import ./turbo { Decoder, Encoder, SoftBit }
+import ./turbo { Decoded, Decoder, Encoder, Lost, SoftBit, WrongSize }
 
 // A noiseless frame returns exactly, whatever its length, the signal's strength, the round limit
 // and the frames that the decoder has had before.
@@ -30,4 +30,30 @@ proof fn block_is_heard(soft: [SoftBit], coded: [u8], frame_size: Int) {
   claim if is_noiseless(soft, coded) {
     heard_block(soft, frame_size) == coded[frame_size + 5..2 * frame_size + 9]
   }
+}
+
+// One frame never affects the next. Two decoders of the same size and seed give the same answer to
+// anything that's received, whatever each has decoded before.
+pub fn history_is_ignored(
+  edit one: Decoder,
+  edit other: Decoder,
+  soft: [SoftBit],
+  round_limit: Size,
+) -> Bool {
+  claim if (old one).has_same_code_as(old other) { result }
+
+  answer(edit one, soft, round_limit) == answer(edit other, soft, round_limit)
+}
+
+type Answer = decoded(Decoded) | lost(Lost) | refused(WrongSize)
+
+inline fn answer(edit decoder: Decoder, soft: [SoftBit], round_limit: Size) -> Answer {
+  decoded = decoder.decode(soft, round_limit) catch failure {
+    return match failure {
+      Lost(lost) => :lost(lost)
+      WrongSize(wrong) => :refused(wrong)
+    }
+  }
+
+  :decoded(decoded)
 }

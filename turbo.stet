@@ -129,10 +129,16 @@ pub fn Decoder.new(frame_size: FrameSize, seed: u32) -> Decoder {
   claim result.interleaver == Interleaver(8 * frame_size + 32, seed)
   claim terminates
 
+  blank_decoder(frame_size, Interleaver(layout.block_bits(frame_size), seed))
+}
+
+fn blank_decoder(frame_size: FrameSize, take interleaver: Interleaver) -> Decoder {
+  require interleaver.order.size == layout.block_bits(frame_size)
+
   bits = layout.block_bits(frame_size)
   Decoder {
     frame_size,
-    interleaver: Interleaver(bits, seed),
+    interleaver,
     in_order: Component(bits),
     shuffled: Component(bits),
     window: Window(),
@@ -146,6 +152,8 @@ pub fn Decoder.decode(
   soft: [SoftBit],
   round_limit: Size = default_round_limit,
 ) -> Decoded fails Lost | WrongSize {
+  spec blank = blank_decoder(old @frame_size, old @interleaver)
+
   claim (fails WrongSize) == (soft.size != 24 * @frame_size + 112)
 
   // It never runs past the limit, and it reports the rounds that it really ran.
@@ -196,6 +204,22 @@ pub fn Decoder.decode(
       and result.frame == heard_block(soft, @frame_size)[..@frame_size]
   }
 
+  // It answers as a blank decoder would, whatever earlier frames have left behind.
+  claim @frame_size == old @frame_size and @interleaver == old @interleaver
+  claim if succeeds {
+    end = last_stage(blank, soft, round_limit, 0)
+    result.rounds == end.rounds
+      and result.frame == end.block[..@frame_size]
+      and layout.has_its_checksum(end.block)
+  }
+
+  claim if fails Lost(lost) {
+    end = last_stage(blank, soft, round_limit, 0)
+    lost.rounds == end.rounds
+      and (lost.reason is :stalled) == is_stalled(end.confidences)
+      and not layout.has_its_checksum(end.block)
+  }
+
   claim terminates
 
   expected = 8 * coded_size(@frame_size)
@@ -213,7 +237,16 @@ pub fn Decoder.decode(
   while not layout.passes_checksum(block) {
     // An intact block never gets in here.
     invariant if is_intact { rounds == 0 and block == as_heard }
+
     invariant progress.confidences == confidences_so_far(), progress.confidences.size == rounds
+
+    // It keeps in step with a blank decoder.
+    spec stage = stage_after(blank, soft, rounds)
+
+    invariant block == stage.block, progress.confidences == stage.confidences
+    invariant rounds == 0 or self == stage.decoder
+    invariant last_stage(blank, soft, round_limit, rounds)
+      == last_stage(blank, soft, round_limit, 0)
 
     if progress.has_stalled() { fail Lost { reason: :stalled, rounds } }
     if rounds == round_limit { fail Lost { reason: :out_of_rounds, rounds } }
@@ -229,9 +262,12 @@ pub fn Decoder.decode(
 }
 
 fn Decoder.forget_last_frame(edit self) {
+  claim self == blank_decoder(old @frame_size, old @interleaver)
+
   @beliefs.fill(0)
   @in_order.start_block()
   @shuffled.start_block()
+  @window = Window()
 }
 
 // Gives each decoder a turn, and writes what they then decide into `block`.
@@ -267,4 +303,42 @@ fn block_part(soft: [SoftBit], bits: Size) -> [SoftBit] {
   soft[bits + layout.tail_bits..2 * bits + layout.tail_bits]
 }
 
+// The rest is only for the proofs.
+
+// This is true of two decoders that were made with the same size and seed, and stays true.
+pub spec fn Decoder.has_same_code_as(self, other: Decoder) -> Bool {
+  @frame_size == other.frame_size and @interleaver == other.interleaver
+}
+
 spec fn confidences_so_far() -> [u32] { total_confidence.calls.map(call => call.result else 0) }
+
+// How far decoding has got after some rounds.
+spec data Stage { rounds: Int, decoder: Decoder, block: List<u8>, confidences: List<u32> }
+
+spec fn stage_after(start: Decoder, soft: [SoftBit], rounds: Int) -> Stage {
+  require soft.size == 24 * start.frame_size + 112, rounds >= 0
+  claim result.decoder.frame_size == start.frame_size, result.block.size == start.frame_size + 4
+  claim result.rounds == rounds
+
+  if rounds == 0 {
+    heard = heard_block(soft, start.frame_size)
+    return Stage { rounds, decoder: start, block: heard, confidences: [] }
+  }
+
+  before = stage_after(start, soft, rounds - 1)
+  var decoder = before.decoder, block = before.block
+  decoder.run_round(soft, edit block)
+  confidences = before.confidences + [total_confidence(decoder.beliefs)]
+  Stage { rounds, decoder, block, confidences }
+}
+
+// The first stage, from `rounds` on, that gives a reason to stop.
+spec fn last_stage(start: Decoder, soft: [SoftBit], round_limit: Int, rounds: Int) -> Stage {
+  require soft.size == 24 * start.frame_size + 112, rounds >= 0
+  decreases max(round_limit - rounds, 0)
+  claim result.block.size == start.frame_size + 4
+
+  stage = stage_after(start, soft, rounds)
+  if layout.has_its_checksum(stage.block) or is_stalled(stage.confidences) { return stage }
+  if rounds >= round_limit { stage } else { last_stage(start, soft, round_limit, rounds + 1) }
+}

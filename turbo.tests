@@ -118,14 +118,25 @@ fn outcome(edit decoder: Decoder, soft: [SoftBit], round_limit: Size) -> Outcome
   :decoded(decoder.decode(soft, round_limit) catch Lost(lost) { return :lost(lost) })
 }
 
-test "a used decoder answers as a new one does" (seed: u32) {
-  encoder = Encoder(70, seed)
-  var used = Decoder(70, seed), rng = random.new(seed)
+fn expect_no_memory(size: FrameSize, seed: u32) {
+  encoder = Encoder(size, seed)
+  var used = Decoder(size, seed), rng = random.new(seed)
   for snr_db in [-9.0, -3.5, 9.0, -4.0] {
     sent = send(encoder, snr_db, edit rng)
-    var fresh = Decoder(70, seed)
-    expect outcome(edit used, sent.soft, 8) == outcome(edit fresh, sent.soft, 8)
+    var fresh = Decoder(size, seed)
+    answer = outcome(edit used, sent.soft, 8)
+    expect answer == outcome(edit fresh, sent.soft, 8)
+
+    // A small leak seldom changes the answer, but it shows in the beliefs.
+    expect answer is :decoded(Decoded { rounds: 0, .. }) or used.beliefs == fresh.beliefs
   }
+}
+
+test "a used decoder answers as a new one does" (seed: u32) { expect_no_memory(70, seed) }
+
+// A stripe gets its second window at 60 bytes, and its third at 124.
+test "a used decoder answers as a new one does, with idle lanes or several windows" {
+  expect_no_memory(each(0, 1, 16, 59, 60, 123, 124, 256), 5)
 }
 
 test "silence, a stuck carrier and noise aren't frames" {
@@ -161,6 +172,14 @@ test "a hopeless frame stalls long before the round limit" {
   :lost(lost) = outcome(edit decoder, soft, 1_000_000) else panic("it was decoded")
   expect lost.reason == :stalled and 5 <= lost.rounds <= 12
   expect outcome(edit decoder, soft, lost.rounds) == :lost(lost)
+}
+
+test "silence gives no confidence, so it stalls after four rounds unless the limit is lower" {
+  var decoder = Decoder(each(0, 16, 70), 1)
+  silence = List.filled(8 * coded_size(decoder.frame_size), i8(0))
+  expect decoder.decode(silence, 3) fails Lost { reason: :out_of_rounds, rounds: 3 }
+  expect decoder.decode(silence, 4) fails Lost { reason: :stalled, rounds: 4 }
+  expect decoder.decode(silence) fails Lost { reason: :stalled, rounds: 4 }
 }
 
 test "failures say what happened" {

@@ -21,20 +21,32 @@ pub type Component {
   stripe_starts: Scores,      // Forward scores.
   window_ends: List<Scores>,  // Backward scores.
 } where window_ends.size >= 1 and window_ends.size == stripe_steps.ceil_div(window_steps)
+  claim @stripe_steps == stripe_steps_for(@bits)
+
+// A short block leaves some lanes idle, since shorter stripes would correct less.
+fn stripe_steps_for(bits: BitCount) -> BitCount {
+  max((bits + tail_steps).ceil_div(lane_count), window_steps)
+}
 
 pub fn Component.new(bits: BitCount) -> Component {
-  // A short block leaves some lanes idle, since shorter stripes would correct less.
-  stripe_steps = max((bits + tail_steps).ceil_div(lane_count), window_steps)
-  Component {
+  claim result.bits == bits and result.is_blank()
+
+  stripe_steps = stripe_steps_for(bits)
+  var component = Component {
     bits,
     stripe_steps,
     stripe_starts: unknown_states(),
     window_ends: List.filled(stripe_steps.ceil_div(window_steps), unknown_states()),
   }
+
+  component.start_block()
+  component
 }
 
 // Forgets the last block. All that's known is that the encoder starts and ends in state 0.
 pub fn Component.start_block(edit self) {
+  claim @is_blank()
+
   @stripe_starts = unknown_states()
   allow_only_state_zero(edit @stripe_starts, 0)
   for index in 0..@window_ends.size {
@@ -131,4 +143,28 @@ fn Component.pass_back(edit self, index: Size, backward: Scores) {
 inline fn after_block(received: Received, step: Size) -> (i16, i16) {
   if step >= tail_steps { return (impossible, impossible) }
   (i16(received.tail[2 * step]), i16(received.tail[2 * step + 1]))
+}
+
+// The rest is only for the proofs.
+
+spec fn Component.is_blank(self) -> Bool {
+  (every lane in 0..lane_count { is_blank_edge(@stripe_starts, lane, lane == 0) })
+    and every index, ends in @window_ends {
+      every lane in 0..lane_count {
+        is_blank_edge(
+          ends,
+          lane,
+          lane * @stripe_steps + min((index + 1) * window_steps, @stripe_steps)
+            >= @bits + tail_steps,
+        )
+      }
+    }
+}
+
+spec fn is_blank_edge(scores: Scores, lane: Int, is_in_state_zero: Bool) -> Bool {
+  require 0 <= lane < lane_count
+
+  every state in 0..state_count {
+    scores[state][lane] == if is_in_state_zero and state > 0 { impossible } else { 0 }
+  }
 }
