@@ -10,7 +10,7 @@ import ./codec/interleaver { Interleaver }
 import ./codec/layout { heard_block, is_noiseless }
 import ./codec/progress { Progress, is_stalled, total_confidence }
 import ./codec/trellis
-import ./codec/window { Belief, Window, decision }
+import ./codec/window { Belief, Window, are_in_range, decision }
 
 pub const max_frame_size = layout.max_frame_size
 
@@ -123,6 +123,8 @@ pub type Decoder {
     and beliefs.size == interleaver.order.size
     and in_order.bits == beliefs.size
     and shuffled.bits == beliefs.size
+  // Nothing that has been received can have used up the room that the 16-bit scores need.
+  claim @in_order.has_sound_edges() and @shuffled.has_sound_edges() and are_in_range(@beliefs)
 
 pub fn Decoder.new(frame_size: FrameSize, seed: u32) -> Decoder {
   claim result.frame_size == frame_size
@@ -274,6 +276,8 @@ fn Decoder.forget_last_frame(edit self) {
 fn Decoder.run_round(edit self, soft: [SoftBit], edit block: [u8]) {
   require soft.size == 8 * coded_size(@frame_size), 8 * block.size == @beliefs.size
   claim never allocates
+  claim never panics
+  claim terminates
 
   bits = @beliefs.size
   @in_order.refine(received(soft, bits, 0), edit @beliefs, edit @window, none)

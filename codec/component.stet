@@ -4,10 +4,12 @@
 // Forward scores carry on from window to window. The other scores at a window's edges aren't known
 // when they're needed, so it uses the latest ones that the neighboring window left there.
 
+import ./headroom { depth_of, is_edge }
 import ./interleaver { BitCount }
 import ./trellis { state_count, tail_steps }
 import ./window {
-  Belief, Scores, Window, advice, impossible, lane_count, unknown_states, window_steps,
+  Belief, Scores, Window, advice, are_in_range, column, impossible, is_end, is_start, lane_count,
+  unknown_states, window_steps,
 }
 
 // What was received for the block's bits, in the block's own order, and for one encoder's parity
@@ -29,7 +31,7 @@ fn stripe_steps_for(bits: BitCount) -> BitCount {
 }
 
 pub fn Component.new(bits: BitCount) -> Component {
-  claim result.bits == bits and result.is_blank()
+  claim result.bits == bits and result.is_blank() and result.has_sound_edges()
 
   stripe_steps = stripe_steps_for(bits)
   var component = Component {
@@ -45,7 +47,7 @@ pub fn Component.new(bits: BitCount) -> Component {
 
 // Forgets the last block. All that's known is that the encoder starts and ends in state 0.
 pub fn Component.start_block(edit self) {
-  claim @is_blank()
+  claim @is_blank() and @has_sound_edges()
 
   @stripe_starts = unknown_states()
   allow_only_state_zero(edit @stripe_starts, 0)
@@ -58,6 +60,8 @@ pub fn Component.start_block(edit self) {
       }
     }
   }
+
+  proof blank_edges_are_sound(self)
 }
 
 fn allow_only_state_zero(edit scores: Scores, lane: Size) {
@@ -80,40 +84,61 @@ pub fn Component.refine(
     order.size == @bits and every i in 0..order.size { order[i] < order.size }
   }
 
+  proved require @has_sound_edges() and are_in_range(beliefs)
+  claim @has_sound_edges() and are_in_range(beliefs)
+
   var forward = copy @stripe_starts
   for index in 0..@window_ends.size {
+    invariant @has_sound_edges() and are_in_range(beliefs)
+    invariant @are_starts(forward, min(index * window_steps, @stripe_steps))
+
     offset = index * window_steps
     steps = min(@stripe_steps - offset, window_steps)
     for lane in 0..lane_count {
+      invariant every done in 0..lane { window.is_loaded(done, steps, @steps_left(done, offset)) }
+
       first = lane * @stripe_steps + offset
       in_block = (@bits - first).clamp(0, steps)
       for step in 0..in_block {
+        invariant every done in 0..lane { window.is_loaded(done, steps, @steps_left(done, offset)) }
+        invariant window.is_loaded(lane, step, @steps_left(lane, offset))
+
         position = position_of(shuffle, first + step)
         window.input[step][lane] = i16(received.block[position]) + advice(beliefs[position])
         window.parity[step][lane] = received.parity[first + step]
       }
 
       for step in in_block..steps {
+        invariant every done in 0..lane { window.is_loaded(done, steps, @steps_left(done, offset)) }
+        invariant window.is_loaded(lane, step, @steps_left(lane, offset))
+
         (window.input[step][lane], window.parity[step][lane]) =
           after_block(received, first + step - @bits)
       }
     }
 
     var backward = copy @window_ends[index]
-    window.decode(steps, edit forward, edit backward)
+    window.decode(
+      steps,
+      edit forward,
+      edit backward,
+      proof_only(range_list(0, lane_count).map(lane => @steps_left(lane, offset))),
+    )
     @pass_back(index, backward)
 
     for lane in 0..lane_count {
+      invariant are_in_range(beliefs)
+
       first = lane * @stripe_steps + offset
       for step in 0..min(@bits - first, steps) {
+        invariant are_in_range(beliefs)
+
         beliefs[position_of(shuffle, first + step)] = window.beliefs[step][lane]
       }
     }
   }
 
-  for state in 0..state_count {
-    @stripe_starts[state][1..].copy_from(forward[state][..lane_count - 1])
-  }
+  @pass_on(forward)
 }
 
 // Which bit of the block went into the encoder at this step.
@@ -123,18 +148,37 @@ inline fn position_of(shuffle: [u16]?, step: Size) -> Size {
   if shuffle is some(order) { order[step] } else { step }
 }
 
+// Keeps the forward scores at each stripe's end for the start of the next stripe.
+fn Component.pass_on(edit self, forward: Scores) {
+  proved require @has_sound_edges() and @are_starts(forward, @stripe_steps)
+  claim @has_sound_edges()
+
+  for state in 0..state_count {
+    @stripe_starts[state][1..].copy_from(forward[state][..lane_count - 1])
+  }
+
+  prove column(@stripe_starts, 0) == column(old @stripe_starts, 0)
+  prove every lane in 1..lane_count { column(@stripe_starts, lane) == column(forward, lane - 1) }
+}
+
 // Keeps the backward scores at a window's start for the window before it. For a stripe's first
 // window, that's the last one of the stripe before.
 fn Component.pass_back(edit self, index: Size, backward: Scores) {
   require index < @window_ends.size
+  proved require @has_sound_edges() and @are_ends(backward, index * window_steps)
+  claim @has_sound_edges()
 
   if index > 0 {
     @window_ends[index - 1] = backward
   } else {
     edit ends = @window_ends[@window_ends.size - 1]
+    spec before = ends
     for state in 0..state_count {
       ends[state][..lane_count - 1].copy_from(backward[state][1..])
     }
+
+    prove column(ends, lane_count - 1) == column(before, lane_count - 1)
+    prove every lane in 0..lane_count - 1 { column(ends, lane) == column(backward, lane + 1) }
   }
 }
 
@@ -151,12 +195,7 @@ spec fn Component.is_blank(self) -> Bool {
   (every lane in 0..lane_count { is_blank_edge(@stripe_starts, lane, lane == 0) })
     and every index, ends in @window_ends {
       every lane in 0..lane_count {
-        is_blank_edge(
-          ends,
-          lane,
-          lane * @stripe_steps + min((index + 1) * window_steps, @stripe_steps)
-            >= @bits + tail_steps,
-        )
+        is_blank_edge(ends, lane, @steps_left(lane, @window_end(index)) <= 0)
       }
     }
 }
@@ -167,4 +206,55 @@ spec fn is_blank_edge(scores: Scores, lane: Int, is_in_state_zero: Bool) -> Bool
   every state in 0..state_count {
     scores[state][lane] == if is_in_state_zero and state > 0 { impossible } else { 0 }
   }
+}
+
+// How far a lane is from the tail's end, once it's `offset` steps along its stripe.
+spec fn Component.steps_left(self, lane: Int, offset: Int) -> Int {
+  @bits + tail_steps - (lane * @stripe_steps + offset)
+}
+
+// Whether the scores that are kept at each edge leave a window enough room.
+pub spec fn Component.has_sound_edges(self) -> Bool {
+  @are_starts(@stripe_starts, 0)
+    and every index, ends in @window_ends { @are_ends(ends, @window_end(index)) }
+}
+
+spec fn Component.window_end(self, index: Int) -> Int {
+  min((index + 1) * window_steps, @stripe_steps)
+}
+
+spec fn Component.are_starts(self, scores: Scores, offset: Int) -> Bool {
+  every lane in 0..lane_count { is_start(column(scores, lane), @steps_left(lane, offset)) }
+}
+
+spec fn Component.are_ends(self, scores: Scores, offset: Int) -> Bool {
+  every lane in 0..lane_count { is_end(column(scores, lane), @steps_left(lane, offset)) }
+}
+
+proof fn blank_edges_are_sound(component: Component) {
+  require component.is_blank()
+  claim component.has_sound_edges()
+
+  prove every lane in 0..lane_count {
+    is_edge(:forward, column(component.stripe_starts, lane))
+  } by {
+    blank_edge_is_sound(component.stripe_starts, lane, lane == 0)
+  }
+
+  prove every index, ends in component.window_ends {
+    component.are_ends(ends, component.window_end(index))
+  } by {
+    end = component.window_end(index)
+    prove every lane in 0..lane_count {
+      is_end(column(ends, lane), component.steps_left(lane, end))
+    } by {
+      blank_edge_is_sound(ends, lane, component.steps_left(lane, end) <= 0)
+    }
+  }
+}
+
+proof fn blank_edge_is_sound(scores: Scores, lane: Int, is_in_state_zero: Bool) {
+  require 0 <= lane < lane_count, is_blank_edge(scores, lane, is_in_state_zero)
+  claim is_edge(:forward, column(scores, lane)) and is_edge(:backward, column(scores, lane))
+  claim depth_of(:backward, column(scores, lane)) == if is_in_state_zero { 0 } else { 3 }
 }

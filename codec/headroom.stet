@@ -18,6 +18,9 @@ pub spec fn is_receivable(evidence: Evidence) -> Bool {
   evidence.input.abs() <= max_received + max_advice and evidence.parity.abs() <= max_received
 }
 
+// What the decoder is given for each step after the tail.
+pub spec fn padding() -> Evidence { Evidence { input: impossible, parity: impossible } }
+
 // Whether a sweep that began in state 0 can be in this one after `depth` steps.
 spec fn is_possible(direction: Direction, depth: Int, state: State) -> Bool {
   distance(direction, 0, state) <= depth
@@ -129,6 +132,14 @@ pub spec fn belief_from(if_zero: Int, if_one: Int, input: Int) -> Int {
   margin = saturated(if_one - if_zero)
   learned = saturated(margin - input)
   2 * (learned - learned / 4).clamp(-max_advice, max_advice) + Int(margin > 0)
+}
+
+pub spec fn belief_between(before: Column, evidence: Evidence, after: Column) -> Int {
+  belief_from(
+    best_total(before, evidence, after, state_count, 0),
+    best_total(before, evidence, after, state_count, 1),
+    evidence.input,
+  )
 }
 
 pub spec fn is_normalized(scores: Column, relative: Column) -> Bool {
@@ -305,6 +316,17 @@ spec fn nearer_input(
   if distance(direction, by_zero, target) < distance(direction, by_one, target) { 0 } else { 1 }
 }
 
+// After the tail, only state 0 is possible, and certain zeros keep it so.
+pub proof fn padding_changes_nothing(stretch: Stretch, scores: Column, next: Column) {
+  require depth_of(:backward, stretch.at_end) == 0, tracks(stretch, :backward, 0, scores)
+  require is_edge(:backward, stretch.at_end), is_step(:backward, scores, padding(), next)
+  claim tracks(stretch, :backward, 0, next)
+
+  unfold tracks(stretch, :backward, 0, scores)
+  prove every state in 1..state_count { scores[state] == impossible }
+  prove every state in 0..state_count { next[state] == scores[state] } by { cases state }
+}
+
 pub proof fn end_is_exact(
   stretch: Stretch,
   direction: Direction,
@@ -339,14 +361,7 @@ pub proof fn belief_is_exact(stretch: Stretch, step: Int, before: Column, after:
   require tracks(stretch, :forward, step, before), tracks(stretch, :backward, rest, after)
   require depth_of(:backward, stretch.at_end) + rest >= 3
 
-  claim stretch.concludes(
-    step,
-    belief_from(
-      best_total(before, evidence, after, state_count, 0),
-      best_total(before, evidence, after, state_count, 1),
-      evidence.input,
-    ),
-  )
+  claim stretch.concludes(step, belief_between(before, evidence, after))
 
   best_is_exact(stretch, step, before, after, state_count, 0)
   best_is_exact(stretch, step, before, after, state_count, 1)

@@ -1,6 +1,6 @@
 import random
 
-import ./plain { Conclusion, Evidence }
+import ./plain { Conclusion }
 
 type Steps = Int where 0 <= it <= window_steps
 
@@ -25,7 +25,7 @@ test "16-bit lanes conclude just what unlimited integers do" (last_steps: Steps,
   for steps in [window_steps, window_steps, last_steps] {
     var expected = List<plain.Sweep>()
     for lane in 0..lane_count {
-      evidence = List.filled_by(steps, _ => Evidence {
+      evidence = List.filled_by(steps, _ => plain.Evidence {
         input: draw(edit rng, lane, max_advice + 128),
         parity: draw(edit rng, lane, 128),
       })
@@ -38,7 +38,7 @@ test "16-bit lanes conclude just what unlimited integers do" (last_steps: Steps,
       expected.push(plain.sweep(evidence, lane_of(forward, lane), lane_of(backward, lane)))
     }
 
-    window.decode(steps, edit forward, edit backward)
+    window.decode(steps, edit forward, edit backward, proof_only([1000; lane_count]))
     for lane, sweep in expected {
       expect lane_of(forward, lane) == relative(sweep.forward)
       expect lane_of(backward, lane) == relative(sweep.backward)
