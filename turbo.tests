@@ -42,6 +42,19 @@ test "a noiseless frame comes back exactly, with no rounds" (frame: ShortFrame, 
   expect decoder.decode(soft, round_limit: 0) == Decoded { frame, rounds: 0 }
 }
 
+// `decode` never gives such a frame a round, so this test has to.
+test "rounds on a noiseless frame support every bit that was sent" (frame: ShortFrame, seed: u32) {
+  coded = Encoder(frame.size, seed).encode(frame)
+  sent = coded[frame.size + 5..2 * frame.size + 9]
+  var decoder = Decoder(frame.size, seed), block = List.filled(sent.size, u8(0))
+  for _ in 0..3 {
+    decoder.run_round(soft_bits(coded), edit block)
+    expect block == sent
+    expect decoder.beliefs.map(belief => Int(window.advice(belief)).sign())
+      == plain.to_bits(sent).map(bit => 2 * bit - 1)
+  }
+}
+
 test "one round mends a wrong bit anywhere, however faint or loud the signal" {
   frame = copy each("", "K", "CQ de N0CALL").bytes
   (zero, one) = each((-1, 1), (-32, 32), (-128, 127))

@@ -54,7 +54,7 @@ pub fn encode_in_place(edit bytes: [u8]) -> u8 {
     invariant tail == tail_after(inputs, step)
 
     input = feedback(state)
-    prove input == tail_input_at(inputs, inputs.size + step)
+    prove input == input_at(inputs, inputs.size + step)
     prove parity_bit(state, input) == parity_at(inputs, inputs.size + step)
     tail |= (2 * input + parity_bit(state, input)) << (6 - 2 * step)
     state = next_state(state, input)
@@ -107,13 +107,13 @@ spec fn entering(inputs: [Int], step: Int) -> Int {
 }
 
 // What entered, times 1 + D + D^3.
-spec fn parity_at(inputs: [Int], step: Int) -> Int {
+pub spec fn parity_at(inputs: [Int], step: Int) -> Bit {
   (entering(inputs, step) + entering(inputs, step - 1) + entering(inputs, step - 3)) % 2
 }
 
-// The input that cancels the feedback.
-spec fn tail_input_at(inputs: [Int], step: Int) -> Int {
-  (entering(inputs, step - 2) + entering(inputs, step - 3)) % 2
+// What entered, times 1 + D^2 + D^3. That's the block again, and then the tail's inputs.
+pub spec fn input_at(inputs: [Int], step: Int) -> Bit {
+  (entering(inputs, step) + entering(inputs, step - 2) + entering(inputs, step - 3)) % 2
 }
 
 // Whether `coded` has a parity bit for each input bit, and then the tail.
@@ -130,11 +130,11 @@ spec fn tail_after(inputs: [Int], steps: Int) -> Int {
 }
 
 spec fn tail_pair(inputs: [Int], step: Int) -> Int {
-  2 * tail_input_at(inputs, step) + parity_at(inputs, step)
+  2 * input_at(inputs, step) + parity_at(inputs, step)
 }
 
 // The state before a step.
-spec fn register(inputs: [Int], step: Int) -> Int {
+pub spec fn register(inputs: [Int], step: Int) -> State {
   4 * entering(inputs, step - 1) + 2 * entering(inputs, step - 2) + entering(inputs, step - 3)
 }
 
