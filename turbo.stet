@@ -65,16 +65,10 @@ pub fn Encoder.encode(self, frame: [u8]) -> List<u8> fails WrongSize {
   block = concat([frame, layout.checksum(frame).le_bytes()])
   var first = copy block, second = List.filled(block.size, u8(0))
   layout.pack_bits(@interleaver.order, edit second, position => layout.is_bit_set(block, position))
-  spec bits = layout.bits_of(block)
-  prove every at in 0..bits.size { layout.bit_at(second, at) == bits[@interleaver.order[at]] }
-  prove layout.bits_of(second) == @interleaver.shuffled(bits)
+  prove layout.bits_of(second) == @interleaver.shuffled(layout.bits_of(block))
   first_tail = trellis.encode_in_place(edit first)
   second_tail = trellis.encode_in_place(edit second)
-  coded = concat([first, [first_tail], block, second, [second_tail]])
-  prove coded[..frame.size + 5] == first + [first_tail]
-  prove coded[frame.size + 5..2 * frame.size + 9] == block
-  prove coded[2 * frame.size + 9..] == second + [second_tail]
-  coded
+  concat([first, [first_tail], block, second, [second_tail]])
 }
 
 // What the demodulator made of one bit: positive for a 1 and negative for a 0, and further from
@@ -247,8 +241,6 @@ pub fn Decoder.decode(
 
     invariant block == stage.block, progress.confidences == stage.confidences
     invariant rounds == 0 or self == stage.decoder
-    invariant last_stage(blank, soft, round_limit, rounds)
-      == last_stage(blank, soft, round_limit, 0)
 
     if progress.has_stalled() { fail Lost { reason: :stalled, rounds } }
     if rounds == round_limit { fail Lost { reason: :out_of_rounds, rounds } }

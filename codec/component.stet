@@ -60,8 +60,6 @@ pub fn Component.start_block(edit self) {
       }
     }
   }
-
-  proof blank_edges_are_sound(self)
 }
 
 fn allow_only_state_zero(edit scores: Scores, lane: Size) {
@@ -100,7 +98,6 @@ pub fn Component.refine(
       first = lane * @stripe_steps + offset
       in_block = (@bits - first).clamp(0, steps)
       for step in 0..in_block {
-        invariant every done in 0..lane { window.is_loaded(done, steps, @steps_left(done, offset)) }
         invariant window.is_loaded(lane, step, @steps_left(lane, offset))
 
         position = position_of(shuffle, first + step)
@@ -109,9 +106,6 @@ pub fn Component.refine(
       }
 
       for step in in_block..steps {
-        invariant every done in 0..lane { window.is_loaded(done, steps, @steps_left(done, offset)) }
-        invariant window.is_loaded(lane, step, @steps_left(lane, offset))
-
         (window.input[step][lane], window.parity[step][lane]) =
           after_block(received, first + step - @bits)
       }
@@ -127,12 +121,8 @@ pub fn Component.refine(
     @pass_back(index, backward)
 
     for lane in 0..lane_count {
-      invariant are_in_range(beliefs)
-
       first = lane * @stripe_steps + offset
       for step in 0..min(@bits - first, steps) {
-        invariant are_in_range(beliefs)
-
         beliefs[position_of(shuffle, first + step)] = window.beliefs[step][lane]
       }
     }
@@ -157,7 +147,6 @@ fn Component.pass_on(edit self, forward: Scores) {
     @stripe_starts[state][1..].copy_from(forward[state][..lane_count - 1])
   }
 
-  prove column(@stripe_starts, 0) == column(old @stripe_starts, 0)
   prove every lane in 1..lane_count { column(@stripe_starts, lane) == column(forward, lane - 1) }
 }
 
@@ -229,32 +218,4 @@ spec fn Component.are_starts(self, scores: Scores, offset: Int) -> Bool {
 
 spec fn Component.are_ends(self, scores: Scores, offset: Int) -> Bool {
   every lane in 0..lane_count { is_end(column(scores, lane), @steps_left(lane, offset)) }
-}
-
-proof fn blank_edges_are_sound(component: Component) {
-  require component.is_blank()
-  claim component.has_sound_edges()
-
-  prove every lane in 0..lane_count {
-    is_edge(:forward, column(component.stripe_starts, lane))
-  } by {
-    blank_edge_is_sound(component.stripe_starts, lane, lane == 0)
-  }
-
-  prove every index, ends in component.window_ends {
-    component.are_ends(ends, component.window_end(index))
-  } by {
-    end = component.window_end(index)
-    prove every lane in 0..lane_count {
-      is_end(column(ends, lane), component.steps_left(lane, end))
-    } by {
-      blank_edge_is_sound(ends, lane, component.steps_left(lane, end) <= 0)
-    }
-  }
-}
-
-proof fn blank_edge_is_sound(scores: Scores, lane: Int, is_in_state_zero: Bool) {
-  require 0 <= lane < lane_count, is_blank_edge(scores, lane, is_in_state_zero)
-  claim is_edge(:forward, column(scores, lane)) and is_edge(:backward, column(scores, lane))
-  claim depth_of(:backward, column(scores, lane)) == if is_in_state_zero { 0 } else { 3 }
 }

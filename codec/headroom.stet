@@ -2,8 +2,8 @@
 //
 // Any state leads to any other in three steps, so the possible states' scores are within three
 // steps' gain of each other. A path through 32 steps, with the scores at both edges, then stays
-// below 38 * 767 = 29,146. An impossible state's score may saturate at the bottom, or creep up from
-// there, but it gains for only two steps before every state is possible, so it never wins.
+// within 38 * 767 = 29,146. An impossible state's score may saturate at the bottom, or creep up
+// from there, but it gains for only two steps before every state is possible, so it never wins.
 
 import ./exact {
   Column, Direction, Evidence, Stretch, better, branch, gain, meaning, minus, plus, source,
@@ -175,7 +175,6 @@ pub proof fn step_is_exact(
 
   evidence = stretch.evidence(direction, count)
   depth = min(depth_of(direction, stretch.edge(direction)) + count, 3)
-  unfold tracks(stretch, direction, count, scores)
   step_stays_close(direction, depth, scores, evidence, next)
   prove every state in 0..state_count {
     next[state] <= (4 + count) * max_gain
@@ -207,9 +206,6 @@ proof fn state_is_exact(
     plus(meaning(by_zero), gain(direction, evidence, state, 0)),
     plus(meaning(by_one), gain(direction, evidence, state, 1)),
   )
-
-  is_high_or_low(direction, depth, scores, source(direction, state, 0))
-  is_high_or_low(direction, depth, scores, source(direction, state, 1))
 }
 
 proof fn is_high_or_low(direction: Direction, depth: Int, scores: Column, state: State) {
@@ -233,13 +229,11 @@ proof fn step_stays_close(
   require is_step(direction, scores, evidence, next)
   claim is_close(direction, min(depth + 1, 3), next)
 
-  prove next[0] >= 0
   prove every state in 0..state_count {
     if not is_possible(direction, depth + 1, state) {
       next[state] <= impossible + max_gain * (depth + 1)
     }
   } by {
-    state_is_exact(direction, depth, scores, evidence, next, state)
     prove not is_possible(direction, depth, source(direction, state, 0))
     prove not is_possible(direction, depth, source(direction, state, 1))
   }
@@ -321,10 +315,6 @@ pub proof fn padding_changes_nothing(stretch: Stretch, scores: Column, next: Col
   require depth_of(:backward, stretch.at_end) == 0, tracks(stretch, :backward, 0, scores)
   require is_edge(:backward, stretch.at_end), is_step(:backward, scores, padding(), next)
   claim tracks(stretch, :backward, 0, next)
-
-  unfold tracks(stretch, :backward, 0, scores)
-  prove every state in 1..state_count { scores[state] == impossible }
-  prove every state in 0..state_count { next[state] == scores[state] } by { cases state }
 }
 
 pub proof fn end_is_exact(
@@ -337,19 +327,13 @@ pub proof fn end_is_exact(
   claim is_far_edge(stretch, direction, relative)
 
   depth = min(depth_of(direction, stretch.edge(direction)) + stretch.steps.size, 3)
-  unfold tracks(stretch, direction, stretch.steps.size, scores)
   prove every state in 0..state_count {
     if is_possible(direction, depth, state) {
       relative[state] == scores[state] - scores[0] and relative[state] >= -3 * max_gain
     } else {
       relative[state] <= scores[state] <= impossible + 2 * max_gain
     }
-  } by {
-    is_high_or_low(direction, depth, scores, state)
   }
-
-  prove is_close(direction, depth, relative)
-  prove depth_of(direction, relative) == depth
 }
 
 pub proof fn belief_is_exact(stretch: Stretch, step: Int, before: Column, after: Column) {
@@ -415,8 +399,5 @@ proof fn path_is_exact(
     state > 0 and total < before[0] + after[0] - 7 * max_gain
   }
 
-  unfold tracks(stretch, :forward, step, before)
   unfold tracks(stretch, :backward, rest, after)
-  is_high_or_low(:forward, min(depth_of(:forward, stretch.at_start) + step, 3), before, state)
-  is_high_or_low(:backward, 3, after, next_state(state, input))
 }

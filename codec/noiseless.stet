@@ -16,8 +16,6 @@ pub proof fn sent_bit_wins(stretch: Stretch, inputs: [Int], first: Int, step: In
   claim belief.floor_mod(2) == inputs[first + step]
   claim has_sign_of(belief, inputs[first + step])
 
-  prove input_at(inputs, first + step) == inputs[first + step]
-
   best_path_is_sent(stretch, inputs, first, step, state_count)
 }
 

@@ -77,14 +77,4 @@ pub proof fn no_stall_while_gaining(confidences: [u32], best: u32) {
   require is_stalled(confidences)
   require every at in 0..confidences.size - 4 { confidences[at] <= best }
   claim every confidence in confidences { 64 * confidence <= 65 * best }
-
-  no_round_is_far_ahead(confidences)
-}
-
-proof fn no_round_is_far_ahead(confidences: [u32]) {
-  claim every confidence in confidences {
-    64 * confidence <= 65 * confidence_after(confidences, last_progress(confidences))
-  }
-
-  if confidences.size > 0 { no_round_is_far_ahead(confidences[..confidences.size - 1]) }
 }

@@ -39,8 +39,6 @@ pub fn encode_in_place(edit bytes: [u8]) -> u8 {
   var state: State = 0
   for at in 0..bytes.size {
     invariant state == register(inputs, 8 * at)
-    invariant every later in at..bytes.size { bytes[later] == (old bytes)[later] }
-    invariant every done in 0..at { is_parity_byte(bytes[done], inputs, done) }
 
     step = byte_steps.from(state, bytes[at])
     proof eight_steps(old bytes, at, state, step)
@@ -188,7 +186,6 @@ proof fn eight_steps(bytes: [u8], at: Int, start: State, step: ByteStep) {
   prove every k in 0..8 {
     bit_of(step.parity, k) == parity_at(bits_of(bytes), 8 * at + k)
   } by {
-    some_steps(bytes, at, start, k)
     one_step(bits_of(bytes), 8 * at + k, state_after(start, bytes[at], k), bit_of(bytes[at], k))
   }
 }

@@ -121,12 +121,6 @@ pub simd fn Window.decode(
   scores = backward
   for step in reverse 0..steps {
     invariant are_backward_scores(all, step, scores)
-    invariant every done in step..steps { are_in_range(@beliefs[done]) }
-    invariant every lane, left in steps_left {
-      every done in step..min(steps, left - tail_steps) {
-        all[lane].concludes(done, @beliefs[done][lane])
-      }
-    }
 
     (earlier, beliefs) = step_backward(scores, @forward[step], @input[step], @parity[step])
     prove every lane in 0..lane_count {
@@ -156,6 +150,8 @@ pub simd fn Window.decode(
   }
 
   backward = normalized(scores)
+
+  // Normalizing gives the next window all its room back.
   prove every lane in 0..lane_count {
     is_far_edge(all[lane], :backward, column(backward, lane))
   } by {
