@@ -106,7 +106,7 @@ pub spec fn packed_byte<T: Exact>(items: [T], at: Int, is_one: fn(T) -> Bool) ->
 // Whether every soft bit has the sign of the bit that was sent, at whatever strength.
 pub spec fn is_noiseless(soft: [i8], coded: [u8]) -> Bool {
   soft.size == 8 * coded.size
-    and every at in 0..soft.size { (soft[at] > 0) == is_bit_set(coded, at) }
+    and every at in 0..soft.size { Int(soft[at] > 0) == bit_at(coded, at) }
 }
 
 // The block that the signs alone spell out.
