@@ -56,7 +56,7 @@ pub simd fn Window.decode(
   edit backward: Scores,
   steps_left: ProofOnly<List<Int>>,
 ) {
-  spec lanes = stretches(old self, steps, old forward, old backward, steps_left)
+  spec given = stretches(old self, steps, old forward, old backward, steps_left)
 
   require steps <= window_steps
   proved require steps_left.size == lane_count
@@ -69,43 +69,43 @@ pub simd fn Window.decode(
   // Saturation changes no belief about a bit of the block, and no score that's passed on.
   claim every lane, left in steps_left {
     every step in 0..min(steps, left - tail_steps) {
-      lanes[lane].concludes(step, @beliefs[step][lane])
+      given[lane].concludes(step, @beliefs[step][lane])
     }
   }
 
   claim every lane, left in steps_left {
-    not (0 < steps < left) or is_far_edge(lanes[lane], :forward, column(forward, lane))
+    not (0 < steps < left) or is_far_edge(given[lane], :forward, column(forward, lane))
   }
 
   claim every lane, left in steps_left {
-    is_far_edge(lanes[lane], :backward, column(backward, lane))
+    is_far_edge(given[lane], :backward, column(backward, lane))
       and is_end(column(backward, lane), left)
   }
 
   claim every step in 0..steps { are_in_range(@beliefs[step]) }
 
-  spec all = stretches(self, steps, forward, backward, steps_left)
+  spec lanes = stretches(self, steps, forward, backward, steps_left)
   prove every lane, left in steps_left {
-    headroom.fits(all[lane])
-      and (left <= 0 or tracks(all[lane], :forward, 0, column(forward, lane)))
-      and tracks(all[lane], :backward, 0, column(backward, lane))
+    headroom.fits(lanes[lane])
+      and (left <= 0 or tracks(lanes[lane], :forward, 0, column(forward, lane)))
+      and tracks(lanes[lane], :backward, 0, column(backward, lane))
   } by {
-    if left > 0 { headroom.start_is_exact(all[lane], :forward) }
-    headroom.start_is_exact(all[lane], :backward)
+    if left > 0 { headroom.start_is_exact(lanes[lane], :forward) }
+    headroom.start_is_exact(lanes[lane], :backward)
   }
 
   var scores = forward
   for step in 0..steps {
-    invariant are_forward_scores(all, step, scores)
-    invariant every earlier in 0..step { are_forward_scores(all, earlier, @forward[earlier]) }
+    invariant are_forward_scores(lanes, step, scores)
+    invariant every earlier in 0..step { are_forward_scores(lanes, earlier, @forward[earlier]) }
 
     for state in 0..state_count { @forward[step][state] = scores[state] }
     prove @forward[step] == scores
     later = step_forward(scores, @input[step], @parity[step])
     prove every lane in 0..lane_count {
-      step >= all[lane].steps.size or tracks(all[lane], :forward, step + 1, column(later, lane))
+      step >= lanes[lane].steps.size or tracks(lanes[lane], :forward, step + 1, column(later, lane))
     } by {
-      headroom.step_is_exact(all[lane], :forward, step, column(scores, lane), column(later, lane))
+      headroom.step_is_exact(lanes[lane], :forward, step, column(scores, lane), column(later, lane))
     }
 
     scores = later
@@ -113,36 +113,41 @@ pub simd fn Window.decode(
 
   forward = normalized(scores)
   prove every lane, left in steps_left {
-    not (0 < steps < left) or is_far_edge(all[lane], :forward, column(forward, lane))
+    not (0 < steps < left) or is_far_edge(lanes[lane], :forward, column(forward, lane))
   } by {
-    headroom.end_is_exact(all[lane], :forward, column(scores, lane), column(forward, lane))
+    headroom.end_is_exact(lanes[lane], :forward, column(scores, lane), column(forward, lane))
   }
 
   scores = backward
   for step in reverse 0..steps {
-    invariant are_backward_scores(all, step, scores)
+    invariant are_backward_scores(lanes, step, scores)
 
     (earlier, beliefs) = step_backward(scores, @forward[step], @input[step], @parity[step])
     prove every lane in 0..lane_count {
-      tracks(all[lane], :backward, max(all[lane].steps.size - step, 0), column(earlier, lane))
+      tracks(lanes[lane], :backward, max(lanes[lane].steps.size - step, 0), column(earlier, lane))
     } by {
-      if step < all[lane].steps.size {
+      if step < lanes[lane].steps.size {
         headroom.step_is_exact(
-          all[lane],
+          lanes[lane],
           :backward,
-          all[lane].steps.size - step - 1,
+          lanes[lane].steps.size - step - 1,
           column(scores, lane),
           column(earlier, lane),
         )
       } else {
-        headroom.padding_changes_nothing(all[lane], column(scores, lane), column(earlier, lane))
+        headroom.padding_changes_nothing(lanes[lane], column(scores, lane), column(earlier, lane))
       }
     }
 
     prove every lane, left in steps_left {
-      step >= left - tail_steps or all[lane].concludes(step, beliefs[lane])
+      step >= left - tail_steps or lanes[lane].concludes(step, beliefs[lane])
     } by {
-      headroom.belief_is_exact(all[lane], step, column(@forward[step], lane), column(scores, lane))
+      headroom.belief_is_exact(
+        lanes[lane],
+        step,
+        column(@forward[step], lane),
+        column(scores, lane),
+      )
     }
 
     scores = earlier
@@ -153,9 +158,9 @@ pub simd fn Window.decode(
 
   // Normalizing gives the next window all its room back.
   prove every lane in 0..lane_count {
-    is_far_edge(all[lane], :backward, column(backward, lane))
+    is_far_edge(lanes[lane], :backward, column(backward, lane))
   } by {
-    headroom.end_is_exact(all[lane], :backward, column(scores, lane), column(backward, lane))
+    headroom.end_is_exact(lanes[lane], :backward, column(scores, lane), column(backward, lane))
   }
 }
 

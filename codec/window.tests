@@ -38,6 +38,7 @@ test "16-bit lanes conclude just what unlimited integers do" (last_steps: Steps,
       expected.push(plain.sweep(evidence, lane_of(forward, lane), lane_of(backward, lane)))
     }
 
+    // Every lane is far from the tail.
     window.decode(steps, edit forward, edit backward, proof_only([1000; lane_count]))
     for lane, sweep in expected {
       expect lane_of(forward, lane) == relative(sweep.forward)
