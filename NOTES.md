@@ -18,6 +18,10 @@
    tells me truly how many rounds it ran.
 6. Frames get through a path that's too weak for a plain checksum.
 7. Nothing that comes over the air can crash the decoder, hang it, or make it use more memory.
+8. What's sent is the block and both parities with their tails, as README.md lays them out.
+9. A frame is given up as stalled only by the rule below.
+10. One frame never affects the next.
+11. However strong or contrary the signal, the 16-bit scores never saturate on the best path.
 
 ## Other rules
 - A round makes progress if the decoders' total confidence is more than 1/64 above that of the last

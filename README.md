@@ -84,22 +84,42 @@ Times on one x86-64 server core with AVX2 (bench/speed.stet). It hasn't been tim
 
 - Both ends derive the same shuffle from the length and the seed. It has every bit exactly once,
   and never leaves two neighboring bits side by side.
+- The encoder sends the block, both parities and both tails, each in its place. Every bit of a
+  parity or a tail is the one that the code's polynomials give.
 - A noiseless frame of every supported length returns exactly. It takes 0 rounds, since the checksum
   is tried first, so this proof says nothing about the two trellis decoders.
 - A frame is returned only if it passed the checksum.
 - Decoding stops at the first round that passes, never runs past the round limit, and reports the
   number of rounds that it ran.
+- A frame that hasn't passed is given up as stalled exactly when NOTES.md's rule says so. That's
+  never before four rounds, or while any of the last four is more than 1/64 above the best
+  confidence before them.
+- One frame never affects the next. Decoders of the same size and seed give the same answer,
+  whatever each has decoded before.
+- The 16-bit scores never saturate on the best path, whatever is received. From the evidence and
+  the edge scores that it's given, each window works out the same decisions, advice and scores for
+  its neighbors as it would in unlimited integers. Advice is capped on purpose, in both.
+- A window decides just the bits that were encoded, if its evidence is noiseless and neither edge
+  prefers a wrong state.
 - Encoding and decoding never panic or hang, whatever is received, and a round allocates no memory.
+
+The two proofs about windows stop at one window. What it's given is proved to be within bounds, but
+not to be the right part of the frame.
 
 ## What's only tested
 
 - That it corrects errors, over simulated noise and fades. slow/every_length.stet mends a wrong bit
   at every length, and test/lengths.stet at a sample of them.
-- That the parities and the 16-bit decoders agree exactly with plain versions in wide integers, and
-  that what's sent matches samples from a separate encoder.
+- That it loses no more frames than the table above says, on the same simulated noise
+  (test/losses.sh).
+- That each window gets the right evidence and its neighbors' scores, and that its answers go to
+  the right bits. Whole turns are compared with a plain decoder, and whole rounds are run on
+  noiseless frames.
+- That what's sent, and so the choice of shuffle, matches samples from a separate encoder.
 - That the shuffle of n bits keeps bits within √(n/8) of each other further apart than that. It
   usually reaches √(n/3).
-- That a hopeless frame stalls early, and that one frame never affects the next.
+- That a hopeless frame stalls early.
+- That the package can be added to a new program, where the example above runs (test/add.sh).
 
 A wrong frame can pass a 32-bit checksum by chance, about once in four billion rounds on noise. The
 checksum is no defense against a forged frame.
