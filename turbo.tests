@@ -82,6 +82,13 @@ test "either parity alone, with its tail, carries a short frame" {
   expect decoder.decode(soft).frame == []
 }
 
+test "a clean frame comes back though the second half of its transmission is cut off" {
+  frame = List.filled_by(256, at => u8(at))
+  var decoder = Decoder(256, 7), soft = soft_bits(Encoder(256, 7).encode(frame))
+  soft[soft.size / 2..].fill(0)
+  expect decoder.decode(soft).frame == frame
+}
+
 data Sent { frame: List<u8>, soft: List<SoftBit> }
 
 fn send(encoder: Encoder, snr_db: F64, edit rng: random.Rng) -> Sent {
