@@ -160,6 +160,9 @@ pub fn Decoder.decode(
       and (lost.reason is :stalled or lost.rounds == round_limit)
   }
 
+  // No decoder's turn goes unmeasured.
+  claim total_confidence.calls.size == Component.refine.calls.size
+
   // It measures the confidence that each round leaves, and follows the rule for stalling.
   claim total_confidence.calls.size == Decoder.run_round.calls.size
   claim before total_confidence(beliefs) {

@@ -89,6 +89,29 @@ test "a clean frame comes back though the second half of its transmission is cut
   expect decoder.decode(soft).frame == frame
 }
 
+// From 60 bytes on, a frame has all 16 stripes.
+type StripedSize = Int where 0 <= it <= 300
+
+// Silences one of the parities, and all of the block but the `kept` bits beside the other one.
+fn fade_out(edit soft: [SoftBit], size: FrameSize, is_first_heard: Bool, kept: Size) {
+  heard = 8 * size + 40 + kept
+  if is_first_heard { soft[heard..].fill(0) } else { soft[..soft.size - heard].fill(0) }
+}
+
+// A parity spells out the whole block, so there's never a reason to give up on such a frame.
+test "with no wrong bits, either parity carries a frame" (size: StripedSize, seed: u32) {
+  var decoder = Decoder(size, seed), rng = random.new(seed)
+  frame = rng.bytes(size)
+  coded = Encoder(size, seed).encode(frame)
+  for is_first_heard in [true, false] {
+    var soft = soft_bits(coded)
+    fade_out(edit soft, size, is_first_heard, kept: rng.between(0, 8 * size + 32))
+    expect decoder.decode(soft).frame == frame
+    fade_out(edit soft, size, is_first_heard, kept: 0)
+    expect decoder.decode(soft).frame == frame
+  }
+}
+
 data Sent { frame: List<u8>, soft: List<SoftBit> }
 
 fn send(encoder: Encoder, snr_db: F64, edit rng: random.Rng) -> Sent {
