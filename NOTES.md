@@ -24,9 +24,9 @@
 11. However strong or contrary the signal, the 16-bit scores never saturate on the best path.
 
 ## Other rules
-- A round makes progress if the decoders' total confidence is more than 1/64 above that of the last
-  round that made progress, or above 0 if none has. Decoding has stalled after four rounds in a row
-  without any.
+- A round's confidence is the total strength of both decoders' advice. It makes progress if that's
+  more than 1/64 above that of the last round that made progress, or above 0 if none has. Decoding
+  has stalled after four rounds in a row without any.
 - A frame that stalls on the last round that's allowed is reported as stalled.
 - With a round limit of 0, only a frame whose block arrived intact is returned.
 - A bit with no evidence either way is taken to be 0.

@@ -163,12 +163,7 @@ pub fn Decoder.decode(
   // No decoder's turn goes unmeasured.
   claim total_confidence.calls.size == Component.refine.calls.size
 
-  // It measures the confidence that each round leaves, and follows the rule for stalling.
-  claim total_confidence.calls.size == Decoder.run_round.calls.size
-  claim before total_confidence(beliefs) {
-    last Decoder.run_round(decoder) returned _ and beliefs == decoder.beliefs
-  }
-
+  // It follows the rule for stalling.
   claim before Decoder.run_round {
     confidences_so_far().size == Decoder.run_round.calls.size
       and not is_stalled(confidences_so_far())
@@ -249,9 +244,9 @@ pub fn Decoder.decode(
     if rounds == round_limit { fail Lost { reason: :out_of_rounds, rounds } }
 
     if rounds == 0 { @forget_last_frame() }
-    @run_round(soft, edit block)
+    confidence = @run_round(soft, edit block)
     rounds += 1
-    progress.record_round(total_confidence(@beliefs))
+    progress.record_round(confidence)
   }
 
   block.truncate(@frame_size)
@@ -267,15 +262,27 @@ fn Decoder.forget_last_frame(edit self) {
   @window = Window()
 }
 
-// Gives each decoder a turn, and writes what they then decide into `block`.
-fn Decoder.run_round(edit self, soft: [SoftBit], edit block: [u8]) {
+// Gives each decoder a turn, and writes what they then decide into `block`. Returns the confidence
+// of the two together, since either may be the only one that's getting anywhere.
+fn Decoder.run_round(edit self, soft: [SoftBit], edit block: [u8]) -> u32 {
   require soft.size == 8 * coded_size(@frame_size), 8 * block.size == @beliefs.size
   claim never allocates
   claim never panics
   claim terminates
 
+  // Each turn's advice is measured before the next turn replaces it, and all of it counts.
+  claim before total_confidence(beliefs) {
+    last Component.refine(beliefs: refined) returned _
+      and beliefs == refined
+      and Component.refine.calls.size == total_confidence.calls.size + 1
+  }
+
+  claim total_confidence.calls.size == Component.refine.calls.size
+  claim result == total_confidence.calls.sum(call => call.result else 0)
+
   bits = @beliefs.size
   @in_order.refine(received(soft, bits, 0), edit @beliefs, edit @window, none)
+  first = total_confidence(@beliefs)
   @shuffled.refine(
     received(soft, bits, 2 * bits + layout.tail_bits),
     edit @beliefs,
@@ -283,6 +290,7 @@ fn Decoder.run_round(edit self, soft: [SoftBit], edit block: [u8]) {
     @interleaver.order[..],
   )
   layout.pack_bits(@beliefs, edit block, belief => decision(belief) == 1)
+  first + total_confidence(@beliefs)
 }
 
 fn received(soft: [SoftBit], bits: Size, parity_start: Size) -> Received {
@@ -309,7 +317,7 @@ pub spec fn Decoder.has_same_code_as(self, other: Decoder) -> Bool {
   @frame_size == other.frame_size and @interleaver == other.interleaver
 }
 
-spec fn confidences_so_far() -> [u32] { total_confidence.calls.map(call => call.result else 0) }
+spec fn confidences_so_far() -> [u32] { Decoder.run_round.calls.map(call => call.result else 0) }
 
 // How far decoding has got after some rounds.
 spec data Stage { rounds: Int, decoder: Decoder, block: List<u8>, confidences: List<u32> }
@@ -326,9 +334,8 @@ spec fn stage_after(start: Decoder, soft: [SoftBit], rounds: Int) -> Stage {
 
   before = stage_after(start, soft, rounds - 1)
   var decoder = before.decoder, block = before.block
-  decoder.run_round(soft, edit block)
-  confidences = before.confidences + [total_confidence(decoder.beliefs)]
-  Stage { rounds, decoder, block, confidences }
+  confidence = decoder.run_round(soft, edit block)
+  Stage { rounds, decoder, block, confidences: before.confidences + [confidence] }
 }
 
 // The first stage, from `rounds` on, that gives a reason to stop.

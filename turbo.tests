@@ -48,7 +48,7 @@ test "rounds on a noiseless frame support every bit that was sent" (frame: Short
   sent = coded[frame.size + 5..2 * frame.size + 9]
   var decoder = Decoder(frame.size, seed), block = List.filled(sent.size, u8(0))
   for _ in 0..3 {
-    decoder.run_round(soft_bits(coded), edit block)
+    _ = decoder.run_round(soft_bits(coded), edit block)
     expect block == sent
     expect decoder.beliefs.map(belief => Int(window.advice(belief)).sign())
       == plain.to_bits(sent).map(bit => 2 * bit - 1)
