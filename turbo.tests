@@ -89,6 +89,14 @@ test "a clean frame comes back though the second half of its transmission is cut
   expect decoder.decode(soft).frame == frame
 }
 
+test "a clean frame that's cut off comes back though the parity of what's missing is faint" {
+  frame = List.filled_by(256, at => u8(at))
+  var decoder = Decoder(256, 7), soft = soft_bits(Encoder(256, 7).encode(frame))
+  soft[soft.size / 2..].fill(0)
+  for at in soft.size / 6..soft.size / 3 { soft[at] /= 16 }
+  expect decoder.decode(soft).frame == frame
+}
+
 // From 60 bytes on, a frame has all 16 stripes.
 type StripedSize = Int where 0 <= it <= 300
 
