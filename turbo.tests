@@ -106,17 +106,30 @@ fn fade_out(edit soft: [SoftBit], size: FrameSize, is_first_heard: Bool, kept: S
   if is_first_heard { soft[heard..].fill(0) } else { soft[..soft.size - heard].fill(0) }
 }
 
+// Gives runs of any length a strength from 1 to 127, and keeps every sign.
+fn vary_strength(edit soft: [SoftBit], edit rng: random.Rng) {
+  mean_run = rng.between(1, soft.size / 4)
+  var strength = 127
+  for edit bit in soft {
+    if rng.below(mean_run) == 0 { strength = 127 >> rng.below(7) }
+    bit = i8(if bit > 0 { strength } else { -strength })
+  }
+}
+
 // A parity spells out the whole block, so there's never a reason to give up on such a frame.
 test "with no wrong bits, either parity carries a frame" (size: StripedSize, seed: u32) {
   var decoder = Decoder(size, seed), rng = random.new(seed)
   frame = rng.bytes(size)
   coded = Encoder(size, seed).encode(frame)
   for is_first_heard in [true, false] {
-    var soft = soft_bits(coded)
-    fade_out(edit soft, size, is_first_heard, kept: rng.between(0, 8 * size + 32))
-    expect decoder.decode(soft).frame == frame
-    fade_out(edit soft, size, is_first_heard, kept: 0)
-    expect decoder.decode(soft).frame == frame
+    for is_steady in [true, false] {
+      var soft = soft_bits(coded)
+      if not is_steady { vary_strength(edit soft, edit rng) }
+      fade_out(edit soft, size, is_first_heard, kept: rng.between(0, 8 * size + 32))
+      expect decoder.decode(soft).frame == frame
+      fade_out(edit soft, size, is_first_heard, kept: 0)
+      expect decoder.decode(soft).frame == frame
+    }
   }
 }
 
