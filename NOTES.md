@@ -22,11 +22,14 @@
 9. A frame is given up as stalled only by the rule below.
 10. One frame never affects the next.
 11. However strong or contrary the signal, the 16-bit scores never saturate on the best path.
+12. If no bit is wrong and either parity was heard in full, the frame comes back within 16 rounds,
+    however much of the rest is missing.
 
 ## Other rules
-- A round's confidence is the total strength of both decoders' advice. It makes progress if that's
-  more than 1/64 above that of the last round that made progress, or above 0 if none has. Decoding
-  has stalled after four rounds in a row without any.
+- A round's confidence has two measures, each added up over both decoders: the strength of their
+  advice, and the number of bits that they have any advice on. A measure gains if it's more than
+  1/64 above its value in the last round where it gained, or above 0 if there's been none. Decoding
+  has stalled after four rounds in a row where neither gains.
 - A frame that stalls on the last round that's allowed is reported as stalled.
 - With a round limit of 0, only a frame whose block arrived intact is returned.
 - A bit with no evidence either way is taken to be 0.

@@ -8,7 +8,7 @@ must not panic
 import ./codec/component { Component, Received }
 import ./codec/interleaver { Interleaver }
 import ./codec/layout { heard_block, is_noiseless }
-import ./codec/progress { Progress, is_stalled, total_confidence }
+import ./codec/progress { Confidence, Progress, is_stalled, total_confidence }
 import ./codec/trellis
 import ./codec/window { Belief, Window, are_in_range, decision }
 
@@ -264,7 +264,7 @@ fn Decoder.forget_last_frame(edit self) {
 
 // Gives each decoder a turn, and writes what they then decide into `block`. Returns the confidence
 // of the two together, since either may be the only one that's getting anywhere.
-fn Decoder.run_round(edit self, soft: [SoftBit], edit block: [u8]) -> u32 {
+fn Decoder.run_round(edit self, soft: [SoftBit], edit block: [u8]) -> Confidence {
   require soft.size == 8 * coded_size(@frame_size), 8 * block.size == @beliefs.size
   claim never allocates
   claim never panics
@@ -278,19 +278,23 @@ fn Decoder.run_round(edit self, soft: [SoftBit], edit block: [u8]) -> u32 {
   }
 
   claim total_confidence.calls.size == Component.refine.calls.size
-  claim result == total_confidence.calls.sum(call => call.result else 0)
+  claim result.strength == total_confidence.calls.sum(call => call.result?.strength else 0)
+  claim result.reach == total_confidence.calls.sum(call => call.result?.reach else 0)
 
   bits = @beliefs.size
   @in_order.refine(received(soft, bits, 0), edit @beliefs, edit @window, none)
   first = total_confidence(@beliefs)
+
   @shuffled.refine(
     received(soft, bits, 2 * bits + layout.tail_bits),
     edit @beliefs,
     edit @window,
     @interleaver.order[..],
   )
+  second = total_confidence(@beliefs)
+
   layout.pack_bits(@beliefs, edit block, belief => decision(belief) == 1)
-  first + total_confidence(@beliefs)
+  Confidence { strength: first.strength + second.strength, reach: first.reach + second.reach }
 }
 
 fn received(soft: [SoftBit], bits: Size, parity_start: Size) -> Received {
@@ -317,10 +321,12 @@ pub spec fn Decoder.has_same_code_as(self, other: Decoder) -> Bool {
   @frame_size == other.frame_size and @interleaver == other.interleaver
 }
 
-spec fn confidences_so_far() -> [u32] { Decoder.run_round.calls.map(call => call.result else 0) }
+spec fn confidences_so_far() -> [Confidence] {
+  Decoder.run_round.calls.map(call => call.result else Confidence { strength: 0, reach: 0 })
+}
 
 // How far decoding has got after some rounds.
-spec data Stage { rounds: Int, decoder: Decoder, block: List<u8>, confidences: List<u32> }
+spec data Stage { rounds: Int, decoder: Decoder, block: List<u8>, confidences: List<Confidence> }
 
 spec fn stage_after(start: Decoder, soft: [SoftBit], rounds: Int) -> Stage {
   require soft.size == 24 * start.frame_size + 112, rounds >= 0
