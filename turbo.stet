@@ -154,11 +154,15 @@ pub fn Decoder.decode(
 
   // It never runs past the limit, and it reports the rounds that it really ran.
   claim Decoder.run_round.calls.size <= round_limit
+  claim Component.refine.calls.size == 2 * Decoder.run_round.calls.size
   claim if succeeds { result.rounds == Decoder.run_round.calls.size }
   claim if fails Lost(lost) {
     lost.rounds == Decoder.run_round.calls.size
       and (lost.reason is :stalled or lost.rounds == round_limit)
   }
+
+  // Every round works on just what was received.
+  claim before Decoder.run_round(soft: given) { given == soft }
 
   // No decoder's turn goes unmeasured.
   claim total_confidence.calls.size == Component.refine.calls.size
@@ -269,6 +273,25 @@ fn Decoder.run_round(edit self, soft: [SoftBit], edit block: [u8]) -> Confidence
   claim never allocates
   claim never panics
   claim terminates
+
+  // A round is two turns: one on the first parity, and then one on the second, through the shuffle.
+  claim Component.refine.calls.size == 2
+  claim before Component.refine(received: heard, shuffle: order) {
+    size = old @frame_size
+    is_first = Component.refine.calls.size == 0
+    start = if is_first { 0 } else { 16 * size + 72 }
+    heard.block == soft[8 * size + 40..16 * size + 72]
+      and heard.parity + heard.tail == soft[start..start + 8 * size + 38]
+      and if order is some(positions) {
+        not is_first and positions == old @interleaver.order
+      } else {
+        is_first
+      }
+  }
+
+  // The block that's checked next has the decisions of the last turn.
+  claim last Component.refine(beliefs: refined) returned _ and refined == @beliefs
+  claim every at, belief in @beliefs { layout.bit_at(block, at) == Int(belief).floor_mod(2) }
 
   // Each turn's advice is measured before the next turn replaces it, and all of it counts.
   claim before total_confidence(beliefs) {
