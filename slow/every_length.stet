@@ -3,10 +3,14 @@
 import parallel
 import turbo
 
-import ./lengths { try_length }
+import ./lengths { try_length, try_lone_parities }
 
 fn main() {
   sizes = List.filled_by(turbo.max_frame_size + 1, size => size)
-  results = parallel.map(sizes, size => try_length(size))
+  results = parallel.map(sizes, size => {
+    try_length(size)
+    try_lone_parities(size)
+  })
+
   Console.print("{results.size} lengths passed")
 }

@@ -4,12 +4,14 @@ import random
 import turbo
 
 import ../demo/channel
-import ../slow/lengths { try_length }
+import ../slow/lengths { try_length, try_lone_parities }
 
 fn main() {
   for size in 0..=turbo.max_frame_size {
     if size <= 520 or size % 131 == 0 or size == turbo.max_frame_size { try_length(size) }
   }
+
+  try_lone_parities(turbo.max_frame_size)
 
   var decoder = turbo.Decoder(turbo.max_frame_size, 1), rng = random.new(1)
   frame = rng.bytes(turbo.max_frame_size)
