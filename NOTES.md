@@ -7,6 +7,13 @@
   first round too, and such a frame reports 0 rounds.
 - **How does the receiver learn the length and the seed?** We leave that to the caller's link
   layer. Neither is sent.
+- **How many frames may early stopping cost?** We give up after four rounds without a gain, whatever
+  the round limit. Of the 16-byte frames that stall at -3 dB, about a third would pass within 16
+  rounds. More patience, or an option for it, would cost time on every hopeless frame.
+- **Should a noisy frame survive losing a whole parity?** If the block is cut short too, one faint
+  wrong bit in the other parity can lose it. The tail could mend that bit, but what it says moves
+  back only 32 bits a round. A decoder without windows mends it at once, but keeps eight scores for
+  every bit.
 
 ## Rules that must always hold
 1. Two stations with the same frame length and seed get the same shuffle, and it never loses or

@@ -1,7 +1,8 @@
 # turbo
 
 A turbo code for packet radio, as a Stet package. It sends about three bits for each bit of a
-frame, and recovers the frame from a path that gets one bit in six wrong.
+frame, and recovers the frame from a path that gets one bit in six wrong, or one in eight if the
+modem can't say how sure it is of each bit.
 
 A frame and its checksum are encoded twice, once in order and once through a shuffle that's
 generated from the frame's length and a seed. Two decoders then take turns refining each other's
@@ -46,7 +47,9 @@ fn main() {
 
 A soft bit is an `i8`: positive for a 1, negative for a 0, and further from zero the surer the
 demodulator is. Scale a clean bit to about 32, and use 0 for one that wasn't heard. The noise level
-needn't be known. Finding where a frame starts is the modem's job, and so is spreading out long fades.
+needn't be known, but the scale matters: on a path where bits given as ±32 lose 3% of frames, the
+same bits as ±1 lose 59%. Finding where a frame starts is the modem's job, and so is spreading out
+long fades.
 
 `stet run demo/main.stet` sends a message over weaker and weaker paths.
 
@@ -64,7 +67,7 @@ needn't be known. Finding where a frame starts is the modem's job, and so is spr
 ## How well it does
 
 Frames lost, with soft bits from BPSK in simulated white noise (bench/losses.stet). The ratios are
-Es/N0, for each bit that's sent.
+Es/N0, for each bit that's sent. The seed is 1, and the counts vary a little with other seeds.
 
 | Frame | -4.5 dB (20% of bits wrong) | -4 dB (19%) | -3 dB (16%) | -2 dB (13%) |
 |-|-|-|-|-|
@@ -76,9 +79,9 @@ Times on one x86-64 server core with AVX2 (bench/speed.stet). It hasn't been tim
 
 | Frame | Make a decoder | Encode | One round | Decode at -3 dB | A decoder's memory |
 |-|-|-|-|-|-|
-| 16 bytes | 3.7 µs | 0.15 µs | 1.8 µs | 3.5 µs | 12 KB |
-| 256 bytes | 43 µs | 1.9 µs | 8.3 µs | 23 µs | 22 KB |
-| 8,188 bytes | 3.7 ms | 57 µs | 290 µs | 940 µs | 333 KB |
+| 16 bytes | 4.7 µs | 0.16 µs | 2.1 µs | 3.9 µs | 12 KB |
+| 256 bytes | 76 µs | 2.2 µs | 9.1 µs | 24 µs | 22 KB |
+| 8,188 bytes | 3.6 ms | 68 µs | 380 µs | 1.2 ms | 333 KB |
 
 ## What's proved
 
@@ -90,10 +93,11 @@ Times on one x86-64 server core with AVX2 (bench/speed.stet). It hasn't been tim
   is tried first, so this proof says nothing about the two trellis decoders.
 - A frame is returned only if it passed the checksum.
 - Decoding stops at the first round that passes, never runs past the round limit, and reports the
-  number of rounds that it ran.
+  number of rounds that it ran. A round is one turn for each decoder, on the block and its own
+  parity and tail, and what's checked is the second decoder's decisions.
 - A frame that hasn't passed is given up as stalled exactly when NOTES.md's rule says so. That's
-  never before four rounds, or while any of the last four is more than 1/64 above the best
-  confidence before them.
+  never before four rounds, or while any of the last four is more than 1/64 above the best before
+  them, in the strength or the reach of both decoders' advice.
 - One frame never affects the next. Decoders of the same size and seed give the same answer,
   whatever each has decoded before.
 - The 16-bit scores never saturate on the best path, whatever is received. From the evidence and
@@ -110,11 +114,14 @@ not to be the right part of the frame.
 
 - That it corrects errors, over simulated noise and fades. slow/every_length.stet mends a wrong bit
   at every length, and test/lengths.stet at a sample of them.
+- That a frame with no wrong bits returns within 16 rounds if either parity was heard in full, at
+  any strength. slow/every_length.stet tries that at every length.
 - That it loses no more frames than the table above says, on the same simulated noise
   (test/losses.sh).
 - That each window gets the right evidence and its neighbors' scores, and that its answers go to
   the right bits. Whole turns are compared with a plain decoder, and whole rounds are run on
   noiseless frames.
+- That each decoder gets the other's advice, which only the loss rates show.
 - That what's sent, and so the choice of shuffle, matches samples from a separate encoder.
 - That the shuffle of n bits keeps bits within √(n/8) of each other further apart than that. It
   usually reaches √(n/3).

@@ -72,8 +72,9 @@ pub fn Encoder.encode(self, frame: [u8]) -> List<u8> fails WrongSize {
 }
 
 // What the demodulator made of one bit: positive for a 1 and negative for a 0, and further from
-// zero the surer it is. Use 0 for a bit that wasn't heard at all. Only the ratios matter, so the
-// noise level needn't be known. About 32 for a clean bit leaves room both ways.
+// zero the surer it is. Use 0 for a bit that wasn't heard at all. The noise level needn't be known,
+// but scale a clean bit to about 32. Below 8, rounding loses weak frames, and above 64, clipping
+// does.
 pub type SoftBit = i8
 
 // For a modem that only gives bytes. Real soft bits cross a path that's about 2 dB weaker.
