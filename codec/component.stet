@@ -98,6 +98,7 @@ pub fn Component.refine(
       first = lane * @stripe_steps + offset
       in_block = (@bits - first).clamp(0, steps)
       for step in 0..in_block {
+        // Advice is capped, so the evidence is within the bounds that a window needs.
         invariant window.is_loaded(lane, step, @steps_left(lane, offset))
 
         position = position_of(shuffle, first + step)

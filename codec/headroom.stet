@@ -326,6 +326,7 @@ pub proof fn end_is_exact(
   require tracks(stretch, direction, stretch.steps.size, scores), is_normalized(scores, relative)
   claim is_far_edge(stretch, direction, relative)
 
+  // Only a state that has no path can saturate, and it stays near the bottom.
   depth = min(depth_of(direction, stretch.edge(direction)) + stretch.steps.size, 3)
   prove every state in 0..state_count {
     if is_possible(direction, depth, state) {

@@ -110,12 +110,4 @@ pub proof fn no_stall_while_gaining(confidences: [Confidence], best: Confidence)
   claim every confidence in confidences {
     64 * confidence.strength <= 65 * best.strength and 64 * confidence.reach <= 65 * best.reach
   }
-
-  level_stays_near_best(strengths(confidences), best.strength)
-  level_stays_near_best(reaches(confidences), best.reach)
-}
-
-proof fn level_stays_near_best(values: [u32], best: u32) {
-  require is_level(values), every at in 0..values.size - 4 { values[at] <= best }
-  claim every value in values { 64 * value <= 65 * best }
 }

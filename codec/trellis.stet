@@ -38,6 +38,7 @@ pub fn encode_in_place(edit bytes: [u8]) -> u8 {
 
   var state: State = 0
   for at in 0..bytes.size {
+    // The table keeps in step with the shift register.
     invariant state == register(inputs, 8 * at)
 
     step = byte_steps.from(state, bytes[at])
