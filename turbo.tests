@@ -133,6 +133,25 @@ test "with no wrong bits, either parity carries a frame" (size: StripedSize, see
   }
 }
 
+test "either parity carries a frame, whichever other bits are heard" (
+  size: StripedSize,
+  seed: u32,
+) {
+  var decoder = Decoder(size, seed), rng = random.new(seed)
+  frame = rng.bytes(size)
+  coded = Encoder(size, seed).encode(frame)
+  for rest_start in [0, 8 * size + 40] {
+    var soft = soft_bits(coded)
+    vary_strength(edit soft, edit rng)
+    mean_gap = 2 << rng.below(11)
+    for edit bit in soft[rest_start..rest_start + 16 * size + 72] {
+      if rng.below(mean_gap) > 0 { bit = 0 }
+    }
+
+    expect decoder.decode(soft).frame == frame
+  }
+}
+
 data Sent { frame: List<u8>, soft: List<SoftBit> }
 
 fn send(encoder: Encoder, snr_db: F64, edit rng: random.Rng) -> Sent {
