@@ -1,19 +1,7 @@
 # Notes
 
 ## Open questions about the spec
-- **Which lengths are supported?** The spec names none. We take 0 to 8,188 bytes, the most whose
-  bits, with the checksum's, can be numbered in 16 bits. Wider numbers would double the shuffle's table.
-- **Does a frame that arrives intact take a round?** We say no: the checksum is tried before the
-  first round too, and such a frame reports 0 rounds.
-- **How does the receiver learn the length and the seed?** We leave that to the caller's link
-  layer. Neither is sent.
-- **How many frames may early stopping cost?** We give up after four rounds without a gain, whatever
-  the round limit. Of the 16-byte frames that stall at -3 dB, about a third would pass within 16
-  rounds. More patience, or an option for it, would cost time on every hopeless frame.
-- **Should a noisy frame survive losing a whole parity?** If the block is cut short too, one faint
-  wrong bit in the other parity can lose it. The tail could mend that bit, but what it says moves
-  back only 32 bits a round. A decoder without windows mends it at once, but keeps eight scores for
-  every bit.
+None.
 
 ## Rules that must always hold
 1. Two stations with the same frame length and seed get the same shuffle, and it never loses or
@@ -24,13 +12,25 @@
 5. Decoding stops at the first round that passes the checksum, never runs past my round limit, and
    tells me truly how many rounds it ran.
 6. Frames get through a path that's too weak for a plain checksum.
-7. Nothing that comes over the air can crash the decoder, hang it, or make it use more memory.
+7. Nothing that comes over the air can crash a decoder or a receiver, hang it, or take it past the
+   memory that its largest frame needs.
 8. What's sent is the block and both parities with their tails, as README.md lays them out.
 9. A frame is given up as stalled only by the rule below.
 10. One frame never affects the next.
 11. However strong or contrary the signal, the 16-bit scores never saturate on the best path.
 12. If no bit is wrong and either parity was heard in full, the frame comes back within 16 rounds,
     however much of the rest is missing.
+13. A packet is a lead-in of one size, and then the bits of rule 8, each exactly once.
+14. Noiseless packets that my receiver accepts, back to back or with silence between, each come back
+    exactly, once and in order, with no other report, whatever bytes they hold and whether or not
+    they're inverted.
+15. How I cut the stream into pieces never changes the reports.
+16. Reports come in the order that the packets began. Each comes by its packet's last bit, unless
+    it's waiting for an earlier packet's announced length to run out.
+17. A packet that's lost, too long or cut short doesn't hide one that begins inside its announced
+    length, even if the cut one is recovered.
+18. Ending the stream reports every packet whose lead-in was heard, and leaves the receiver as new.
+19. Rules 4, 5 and 9 hold for each packet.
 
 ## Other rules
 - A round's confidence has two measures, each added up over both decoders: the strength of their
