@@ -5,10 +5,14 @@ pub module
 
 must not panic
 
+part packets
+
 import ./codec/component { Component, Received }
 import ./codec/interleaver { Interleaver }
 import ./codec/layout { heard_block, is_noiseless }
+import ./codec/lead_in { write_lead_in }
 import ./codec/progress { Confidence, Progress, is_stalled, total_confidence }
+import ./codec/scatter
 import ./codec/trellis
 import ./codec/window { Belief, Window, are_in_range, decision }
 
