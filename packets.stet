@@ -26,3 +26,106 @@ pub fn Encoder.encode_packet(self, frame: [u8]) -> List<u8> fails WrongSize {
   body = scatter.scatter(@encode(frame))
   concat([write_lead_in(@frame_size), body])
 }
+
+// What became of one packet. Its position is the number of soft bits that came before its first.
+pub data Report { position: u64, frame_size: FrameSize, outcome: Outcome }
+
+// A frame that's too long for the receiver isn't decoded.
+pub type Outcome = decoded(Decoded) | lost(Lost) | too_long
+
+// Finds and decodes the packets in a stream of soft bits.
+pub type Receiver { settings: Settings, scanner: Scanner }
+  // It keeps room for one packet of its largest size, and never more.
+  claim @scanner.capacity() == 24 * @settings.largest_frame + 368
+
+  claim is_up_to_date(@scanner, @settings.largest_frame)
+
+data Settings { seed: u32, largest_frame: FrameSize, round_limit: Size }
+
+pub fn Receiver.new(
+  seed: u32,
+  largest_frame: FrameSize,
+  round_limit: Size = default_round_limit,
+) -> Receiver {
+  Receiver {
+    settings: Settings { seed, largest_frame, round_limit },
+    scanner: Scanner(largest_frame),
+  }
+}
+
+// Takes the next piece of the stream, of any size, and returns the reports that are now ready, in
+// the order that their packets began. A report is ready by its packet's last bit, unless an earlier
+// packet's announced length hasn't run out.
+pub fn Receiver.listen(edit self, soft: [SoftBit]) -> List<Report> {
+  claim terminates
+
+  var reports = List<Report>()
+  for bit in soft { reports.append(@hear(bit)) }
+
+  reports
+}
+
+fn Receiver.hear(edit self, bit: SoftBit) -> List<Report> {
+  @scanner.hear(bit)
+  collect_reports(edit @scanner, @settings, has_ended: false)
+}
+
+// Reports every packet that's still waiting, with any missing bits unheard. The receiver is then as
+// new, and its positions start again from 0.
+pub fn Receiver.end_stream(edit self) -> List<Report> {
+  claim terminates
+  claim @settings == old @settings
+  claim self == Receiver(@settings.seed, @settings.largest_frame, @settings.round_limit)
+
+  reports = collect_reports(edit @scanner, @settings, has_ended: true)
+  @scanner = Scanner(@settings.largest_frame)
+  reports
+}
+
+// Reports packets until there are no more, or one has to wait for the rest of its body.
+fn collect_reports(edit scanner: Scanner, settings: Settings, has_ended: Bool) -> List<Report> {
+  proved require scanner.has_searched()
+  claim scanner.capacity() == (old scanner).capacity()
+  claim is_up_to_date(scanner, settings.largest_frame)
+  claim if has_ended { scanner.found is none }
+
+  var reports = List<Report>()
+  while scanner.found is some(found) {
+    decreases scanner.backlog()
+
+    outcome: Outcome = if found.frame_size > settings.largest_frame {
+      :too_long
+    } else if has_ended or scanner.backlog() >= packet_bits(found.frame_size) {
+      decode_body(scanner.body(), found, settings)
+    } else {
+      break
+    }
+
+    reports.push(Report { position: scanner.position, frame_size: found.frame_size, outcome })
+    scanner.skip()
+  }
+
+  reports
+}
+
+fn decode_body(body: [SoftBit], found: LeadIn, settings: Settings) -> Outcome {
+  soft = scatter.gather(body, 8 * coded_size(found.frame_size), found.is_inverted)
+  var decoder = Decoder(found.frame_size, settings.seed)
+  decoded = decoder.decode(soft, settings.round_limit) catch failure {
+    return match failure {
+      Lost(lost) => :lost(lost)
+      WrongSize(_) => never
+    }
+  }
+
+  :decoded(decoded)
+}
+
+// The rest is only for the proofs.
+
+// All that's waiting is less than a lead-in, or less than the announced length of a packet that the
+// receiver accepts.
+spec fn is_up_to_date(scanner: Scanner, largest_frame: Int) -> Bool {
+  waiting = scanner.found else return scanner.backlog() < 256
+  waiting.frame_size <= largest_frame and scanner.backlog() < 24 * waiting.frame_size + 368
+}

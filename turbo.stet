@@ -10,8 +10,9 @@ part packets
 import ./codec/component { Component, Received }
 import ./codec/interleaver { Interleaver }
 import ./codec/layout { heard_block, is_noiseless }
-import ./codec/lead_in { write_lead_in }
+import ./codec/lead_in { LeadIn, write_lead_in }
 import ./codec/progress { Confidence, Progress, is_stalled, total_confidence }
+import ./codec/scanner { Scanner, packet_bits }
 import ./codec/scatter
 import ./codec/trellis
 import ./codec/window { Belief, Window, are_in_range, decision }

@@ -195,8 +195,6 @@ test "decoding stops at the first round that passes, and at any lower limit" {
   }
 }
 
-type Outcome = decoded(Decoded) | lost(Lost)
-
 fn outcome(edit decoder: Decoder, soft: [SoftBit], round_limit: Size) -> Outcome {
   :decoded(decoder.decode(soft, round_limit) catch Lost(lost) { return :lost(lost) })
 }

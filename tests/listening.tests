@@ -1,0 +1,86 @@
+import random
+import turbo { Encoder, Lost, Receiver, Report }
+
+import ./air { all_reports, call, intact, packet, recovers, seed, silence }
+
+test "a packet is reported by its last bit, whether it comes bit by bit or in one piece" {
+  stream = silence(5) + packet(call)
+  var receiver = Receiver(seed, 8188), reports = List<Report>()
+  for piece in stream.chunks(each(1, stream.size)) {
+    reports += receiver.listen(piece)
+    expect receiver.listen([]) == []
+  }
+
+  expect reports == [intact(5, call)]
+  expect receiver.end_stream() == []
+}
+
+test "the shortest, an inverted and the longest packet come back to back" {
+  longest = List.filled(8188, u8(0))
+  inverted = packet("A").map(bit => i8(if bit > 0 { -128 } else { 127 }))
+  var receiver = Receiver(seed, 8188)
+  expect receiver.listen(packet("") + inverted + packet(longest))
+    == [intact(0, ""), intact(256 + 112, "A"), intact(512 + 248, longest)]
+}
+
+test "a frame that's one byte too long is reported, and the next is decoded" {
+  frame = List.filled_by(17, at => u8(at))
+  var receiver = Receiver(seed, 16)
+  expect receiver.listen(packet(frame) + packet(frame[..16]))
+    == [Report { position: 0, frame_size: 17, outcome: :too_long }, intact(256 + 520, frame[..16])]
+}
+
+test "a packet that's too long doesn't hide or delay one inside its announced length" {
+  var receiver = Receiver(seed, 12)
+  expect receiver.listen(packet([0; 1000])[..300] + packet(call))
+    == [Report { position: 0, frame_size: 1000, outcome: :too_long }, intact(300, call)]
+}
+
+test "a packet that's cut short and lost doesn't hide the next" {
+  var rng = random.new(4)
+  reports = all_reports(packet(rng.bytes(1000))[..256 + 100] + packet(call))
+  expect reports is [Report { position: 0, frame_size: 1000, outcome: :lost(_) }, _]
+  expect reports[1] == intact(256 + 100, call)
+}
+
+test "a packet that's cut short and recovered doesn't hide the next" {
+  var rng = random.new(5)
+  frame = rng.bytes(256)
+  reports = all_reports(packet(frame)[..256 + 5956] + packet(call))
+  expect reports.size == 2 and recovers(reports[0], 0, frame)
+  expect reports[1] == intact(256 + 5956, call)
+}
+
+test "ending the stream tries an unfinished packet, and leaves the receiver as new" {
+  round_limit = each(16, 0)
+  var receiver = Receiver(seed, 8188, round_limit), rng = random.new(6)
+  frame = rng.bytes(256)
+  expect receiver.listen(packet(frame)[..256 + 6256 - 1564]) == []
+
+  [report] = receiver.end_stream() else panic("there should be one report")
+  if round_limit == 0 {
+    lost = Lost { reason: :out_of_rounds, rounds: 0 }
+    expect report == Report { position: 0, frame_size: 256, outcome: :lost(lost) }
+  } else {
+    expect recovers(report, 0, frame) and report != intact(0, frame)
+  }
+
+  expect receiver.end_stream() == []
+  expect receiver.listen(silence(5) + packet(call)) == [intact(5, call)]
+}
+
+test "a lead-in with no body stalls, and an unfinished one is forgotten" {
+  var receiver = Receiver(seed, 12)
+  expect receiver.listen(packet(call)[..256]) == []
+  lost = Lost { reason: :stalled, rounds: 4 }
+  expect receiver.end_stream() == [Report { position: 0, frame_size: 12, outcome: :lost(lost) }]
+
+  expect receiver.listen(packet(call)[..255]) == []
+  expect receiver.end_stream() == []
+  expect receiver.listen(packet(call)[255..]) == []
+}
+
+test "a frame whose bytes are a packet gives one report" {
+  frame = Encoder(call.size, seed).encode_packet(call)
+  expect all_reports(packet(frame)) == [intact(0, frame)]
+}
