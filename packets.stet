@@ -96,7 +96,7 @@ fn collect_reports(edit scanner: Scanner, settings: Settings, has_ended: Bool) -
     outcome: Outcome = if found.frame_size > settings.largest_frame {
       :too_long
     } else if has_ended or scanner.backlog() >= packet_bits(found.frame_size) {
-      decode_body(scanner.body(), found, settings)
+      decode_packet(edit scanner, found, settings)
     } else {
       break
     }
@@ -108,17 +108,20 @@ fn collect_reports(edit scanner: Scanner, settings: Settings, has_ended: Bool) -
   reports
 }
 
-fn decode_body(body: [SoftBit], found: LeadIn, settings: Settings) -> Outcome {
-  soft = scatter.gather(body, 8 * coded_size(found.frame_size), found.is_inverted)
+fn decode_packet(edit scanner: Scanner, found: LeadIn, settings: Settings) -> Outcome {
+  soft = scatter.gather(scanner.body(), 8 * coded_size(found.frame_size), found.is_inverted)
   var decoder = Decoder(found.frame_size, settings.seed)
-  decoded = decoder.decode(soft, settings.round_limit) catch failure {
-    return match failure {
+  {
+    decoded = decoder.decode(soft, settings.round_limit)
+    encoder = Encoder { frame_size: found.frame_size, interleaver: take decoder.interleaver }
+    scanner.recognize(encoder.encode_packet(decoded.frame))
+    :decoded(decoded)
+  } catch failure {
+    match failure {
       Lost(lost) => :lost(lost)
       WrongSize(_) => never
     }
   }
-
-  :decoded(decoded)
 }
 
 // The rest is only for the proofs.

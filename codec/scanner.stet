@@ -1,16 +1,22 @@
 // Finds the lead-ins in a stream of soft bits. It stops at each one while the body arrives, and
 // then goes on from the lead-in's second bit, since another packet may have begun inside that body.
 
-import ./layout { FrameSize }
-import ./lead_in { LeadIn, lead_in_bits, read_lead_in }
+import ./layout { FrameSize, is_bit_set }
+import ./lead_in { LeadIn, lead_in_bits, read_lead_in, write_lead_in }
 
 pub type Scanner {
   heard: List<i8>,  // The bits that are still needed are heard[start..end].
   start: Size,
   end: Size,
+  sent: List<Bool>,  // What recovered packets sent in the places from `start` up to `sent_end`.
+  sent_end: Size,
   pub readonly position: u64,   // Where heard[start] is in the stream, modulo 2^64.
   pub readonly found: LeadIn?,  // The lead-in that begins there.
-} where start <= end <= heard.size and (found is none or end - start >= lead_in_bits)
+}
+  where start <= end <= heard.size
+    and sent.size == heard.size
+    and sent_end <= end
+    and (found is none or end - start >= lead_in_bits)
 
 pub fn packet_bits(frame_size: FrameSize) -> Size {
   lead_in_bits + 8 * layout.coded_size(frame_size)
@@ -22,6 +28,8 @@ pub fn Scanner.new(largest_frame: FrameSize) -> Scanner {
     heard: List.filled(packet_bits(largest_frame), i8(0)),
     start: 0,
     end: 0,
+    sent: List.filled(packet_bits(largest_frame), false),
+    sent_end: 0,
     position: 0,
     found: none,
   }
@@ -48,6 +56,17 @@ pub fn Scanner.body(self) -> [i8] {
   @heard[@start + lead_in_bits..min(@start + packet_bits(lead_in.frame_size), @end)]
 }
 
+// Records what the found packet turned out to be, so that its own bits aren't taken for a lead-in.
+pub fn Scanner.recognize(edit self, packet: [u8]) {
+  lead_in = @found else return
+  bits = min(8 * packet.size, @backlog())
+  for at in 0..bits {
+    @sent[@start + at] = is_bit_set(packet, at) != lead_in.is_inverted
+  }
+
+  @sent_end = max(@sent_end, @start + bits)
+}
+
 // Goes on to the next lead-in.
 pub fn Scanner.skip(edit self) {
   require @found is not none
@@ -65,7 +84,7 @@ fn Scanner.search(edit self) {
   while @found is none and @backlog() >= lead_in_bits {
     decreases @backlog()
 
-    @found = read_lead_in(@heard[@start..@start + lead_in_bits])
+    @found = new_lead_in(@heard[@start..@end], @sent[@start..max(@start, @sent_end)])
     if @found is not none { return }
     @advance()
   }
@@ -82,8 +101,50 @@ fn Scanner.advance(edit self) {
 fn Scanner.make_room(edit self) {
   size = @backlog()
   @heard.copy_items(@start, 0, size)
+  @sent.copy_items(@start, 0, size)
+  @sent_end = max(@sent_end - @start, 0)
   @start = 0
   @end = size
+}
+
+// The lead-in that `heard` begins with, where recovered packets account for its first bits as
+// `sent`. A frame's bytes can be chosen to make its body spell out a lead-in, or even a whole
+// packet.
+fn new_lead_in(heard: [i8], sent: [Bool]) -> LeadIn? {
+  require heard.size >= lead_in_bits, sent.size <= heard.size
+
+  lead_in = try read_lead_in(heard[..lead_in_bits])
+  if sent.is_empty() or not is_lookalike(lead_in, heard, sent) { return lead_in }
+
+  // If a real one cut off just a few bits, they may have matched by chance. So try it without them.
+  var unexplained = [i8(0); lead_in_bits]
+  for at in sent.size..lead_in_bits { unexplained[at] = heard[at] }
+  read_lead_in(unexplained)
+}
+
+// Whether the recovered packet fits what was heard at least as well as this lead-in does, and was
+// still on the air during the body that it announces.
+fn is_lookalike(lead_in: LeadIn, heard: [i8], sent: [Bool]) -> Bool {
+  require sent.size <= heard.size
+
+  head = heard[..min(lead_in_bits, sent.size)]
+  written = write_lead_in(lead_in.frame_size)
+  wrong_as_lead_in = count_wrong(head, at => is_bit_set(written, at) != lead_in.is_inverted)
+  if wrong_as_lead_in < count_wrong(head, at => sent[at]) { return false }
+
+  // On the weakest usable path one sign in five is wrong, and once a packet stops it's one in two.
+  body = heard[head.size..min(packet_bits(lead_in.frame_size), sent.size)]
+  3 * count_wrong(body, at => sent[head.size + at]) <= body.count(bit => bit != 0)
+}
+
+// A bit that wasn't heard isn't wrong.
+inline fn count_wrong(heard: [i8], is_one: fn(Int) -> Bool) -> Size {
+  var wrong: Size = 0
+  for at, bit in heard {
+    if bit != 0 and (bit > 0) != is_one(at) { wrong += 1 }
+  }
+
+  wrong
 }
 
 // The rest is only for the proofs.
