@@ -1,0 +1,86 @@
+// The checks of a receiver that take millions of bits. test/listening.sh runs them.
+
+import random
+import turbo { Decoded, Encoder, Receiver, Report, SoftBit, max_frame_size }
+
+import ../codec/lead_in { LeadIn, read_lead_in, write_lead_in }
+import ../demo/channel
+
+const seed = 73
+
+fn main() {
+  check_every_lead_in()
+  check_empty_air()
+  check_longest_packet()
+  check_flood()
+}
+
+fn all_reports(stream: [SoftBit]) -> List<Report> {
+  var receiver = Receiver(seed, max_frame_size)
+  reports = receiver.listen(stream)
+  reports + receiver.end_stream()
+}
+
+// Only signs are read, and a noiseless packet counts as silence once it's recovered. So these are
+// all the ways in which a noiseless packet can begin.
+fn check_every_lead_in() {
+  for frame_size in 0..=max_frame_size {
+    for is_inverted in [false, true] {
+      soft = turbo.soft_bits(write_lead_in(frame_size))
+      heard = List.filled(256, i8(0)) + soft.map(bit => if is_inverted { -bit } else { bit })
+      for start in 0..256 {
+        if read_lead_in(heard[start..start + 256]) is not none {
+          panic("the lead-in for {frame_size} bytes is found {256 - start} bits early")
+        }
+      }
+
+      if read_lead_in(heard[256..]) != (LeadIn { frame_size, is_inverted }) {
+        panic("the lead-in for {frame_size} bytes is misread")
+      }
+    }
+  }
+}
+
+fn check_empty_air() {
+  var rng = random.new(8)
+  reports = all_reports(channel.noise(10_000_000, 32.0, edit rng))
+  if reports.size > 5 or reports.any(report => report.outcome is :decoded(_)) {
+    panic("noise gave a frame, or too many reports")
+  }
+
+  for level in [0, 127, -128] {
+    if not all_reports(List.filled(1_000_000, i8(level))).is_empty() {
+      panic("a steady {level} gave a report")
+    }
+  }
+}
+
+fn check_longest_packet() {
+  var rng = random.new(1)
+  frame = rng.bytes(max_frame_size)
+  packet = Encoder(frame.size, seed).encode_packet(frame)
+  var faded = channel.transmit(packet, 0.0, edit rng)
+  faded[faded.size * 6 / 10..faded.size * 9 / 10].fill(0)
+
+  reports = all_reports(faded + channel.transmit(packet, -4.0, edit rng))
+  recovered =
+    reports.count(report => report.outcome is :decoded(decoded) and decoded.frame == frame)
+  if reports.size != 2 or recovered != 2 { panic("the longest packet didn't cross a weak path") }
+}
+
+// Lead-ins with no bodies keep the receiver's buffer full, and each one costs it a long decoding.
+fn check_flood() {
+  var stream = List<SoftBit>()
+  for index in 0..1000 {
+    stream += turbo.soft_bits(write_lead_in(max_frame_size - index % 3))
+  }
+
+  stream += turbo.soft_bits(Encoder(1, seed).encode_packet("K"))
+
+  reports = all_reports(stream)
+  if reports.map(report => report.position) != List.filled_by(1001, index => u64(256 * index))
+      or not reports[..1000].all(report => report.outcome is :lost(_))
+      or reports[1000].outcome != :decoded(Decoded { frame: ['K'], rounds: 0 }) {
+    panic("a flood of lead-ins gave the wrong reports")
+  }
+}
