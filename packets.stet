@@ -58,9 +58,16 @@ pub fn Receiver.new(
 // packet's announced length hasn't run out.
 pub fn Receiver.listen(edit self, soft: [SoftBit]) -> List<Report> {
   claim terminates
+  claim bit_by_bit(old self, soft) is some(end) and self == end.receiver and result == end.reports
 
   var reports = List<Report>()
-  for bit in soft { reports.append(@hear(bit)) }
+  for at, bit in soft {
+    invariant bit_by_bit(old self, soft[..at]) is some(so_far)
+      and self == so_far.receiver
+      and reports == so_far.reports
+
+    reports.append(@hear(bit))
+  }
 
   reports
 }
@@ -131,4 +138,35 @@ fn decode_packet(edit scanner: Scanner, found: LeadIn, settings: Settings) -> Ou
 spec fn is_up_to_date(scanner: Scanner, largest_frame: Int) -> Bool {
   waiting = scanner.found else return scanner.backlog() < 256
   waiting.frame_size <= largest_frame and scanner.backlog() < 24 * waiting.frame_size + 368
+}
+
+data Step { receiver: Receiver, reports: List<Report> }
+
+// A spec function can't call `hear` itself. To a proof, this is none if `hear` doesn't return.
+fn after_bit(take receiver: Receiver, bit: SoftBit) -> Step? {
+  reports = receiver.hear(bit)
+  Step { receiver, reports }
+}
+
+spec data Listened { receiver: Receiver, reports: List<Report> }
+
+// What a receiver makes of a stream that it's given one bit at a time.
+spec fn bit_by_bit(start: Receiver, soft: [SoftBit]) -> Listened? {
+  bit = soft.last() else return Listened { receiver: start, reports: [] }
+  before = try bit_by_bit(start, soft[..soft.size - 1])
+  step = try after_bit(before.receiver, bit)
+  Listened { receiver: step.receiver, reports: before.reports + step.reports }
+}
+
+internal proof fn pieces_join(start: Receiver, soft: [SoftBit], cut: Int) {
+  require 0 <= cut <= soft.size
+  decreases soft.size
+  claim if bit_by_bit(start, soft[..cut]) is some(first)
+      and bit_by_bit(first.receiver, soft[cut..]) is some(second) {
+    bit_by_bit(start, soft) is some(whole)
+      and whole.receiver == second.receiver
+      and whole.reports == first.reports + second.reports
+  }
+
+  if cut < soft.size { pieces_join(start, soft[..soft.size - 1], cut) }
 }

@@ -1,7 +1,7 @@
 // Laws about several calls, which are only here to be proved.
 
 import ./codec/layout { heard_block, is_bit_set, is_noiseless, packed_byte }
-import ./turbo { Decoded, Decoder, Encoder, Lost, SoftBit, WrongSize }
+import ./turbo { Decoded, Decoder, Encoder, Lost, Receiver, SoftBit, WrongSize }
 
 // A noiseless frame returns exactly, whatever its length, the signal's strength, the round limit
 // and the frames that the decoder has had before.
@@ -56,4 +56,21 @@ inline fn answer(edit decoder: Decoder, soft: [SoftBit], round_limit: Size) -> A
   }
 
   :decoded(decoded)
+}
+
+// Cutting a piece in two changes neither the reports nor the receiver that's left, and so nor does
+// any other way of cutting up a stream.
+pub fn pieces_are_ignored(
+  edit one: Receiver,
+  edit other: Receiver,
+  soft: [SoftBit],
+  cut: Size,
+) -> Bool {
+  require cut <= soft.size
+  claim if old one == old other { result and one == other }
+
+  proof turbo.pieces_join(one, soft, cut)
+  first = other.listen(soft[..cut])
+  second = other.listen(soft[cut..])
+  one.listen(soft) == first + second
 }
