@@ -116,6 +116,23 @@ fn collect_reports(edit scanner: Scanner, settings: Settings, has_ended: Bool) -
 }
 
 fn decode_packet(edit scanner: Scanner, found: LeadIn, settings: Settings) -> Outcome {
+  // The outcome is that of one decoding of the body, so a decoder's rules hold for each packet.
+  claim Decoder.decode.calls.size == 1
+  claim before Decoder.decode(used, given, limit) {
+    used == Decoder(found.frame_size, settings.seed)
+      and given
+        == scatter.gather((old scanner).body(), 24 * found.frame_size + 112, found.is_inverted)
+      and limit == settings.round_limit
+  }
+
+  claim every Decoder.decode(_, _, _) returned answer { result == :decoded(answer) }
+  claim every Decoder.decode(_, _, _) failed problem {
+    problem is Lost(answer) and result == :lost(answer)
+  }
+
+  claim (result is :decoded(_)) == (layout.passes_checksum returned true)
+  claim Decoder.run_round.calls.size <= settings.round_limit
+
   soft = scatter.gather(scanner.body(), 8 * coded_size(found.frame_size), found.is_inverted)
   var decoder = Decoder(found.frame_size, settings.seed)
   {

@@ -1,6 +1,7 @@
 // Laws about several calls, which are only here to be proved.
 
 import ./codec/layout { heard_block, is_bit_set, is_noiseless, packed_byte }
+import ./codec/scatter { gather, is_body_of }
 import ./turbo { Decoded, Decoder, Encoder, Lost, Receiver, SoftBit, WrongSize }
 
 // A noiseless frame returns exactly, whatever its length, the signal's strength, the round limit
@@ -73,4 +74,15 @@ pub fn pieces_are_ignored(
   first = other.listen(soft[..cut])
   second = other.listen(soft[cut..])
   one.listen(soft) == first + second
+}
+
+// A noiseless body is gathered into a noiseless transmission, either way up and at any strength.
+// So by `round_trip`, its frame returns exactly.
+pub proof fn body_returns(coded: [u8], body: [u8], heard: [SoftBit], is_inverted: Bool) {
+  require is_body_of(body, coded), heard.size == 8 * body.size
+  require every at, bit in heard {
+    bit != 0 and Int((bit > 0) != is_inverted) == layout.bit_at(body, at)
+  }
+
+  claim is_noiseless(gather(heard, heard.size, is_inverted), coded)
 }

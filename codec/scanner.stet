@@ -43,6 +43,7 @@ pub fn Scanner.backlog(self) -> Size { @end - @start }
 pub fn Scanner.hear(edit self, bit: i8) {
   require @backlog() < @capacity()
   claim @capacity() == (old self).capacity() and @has_searched()
+  claim @is_rest_of((old self).kept() + [bit], old @position)
 
   if @end == @heard.size { @make_room() }
   @heard[@end] = bit
@@ -72,6 +73,7 @@ pub fn Scanner.skip(edit self) {
   require @found is not none
   claim @capacity() == (old self).capacity() and @has_searched()
   claim @backlog() < (old self).backlog()
+  claim @is_rest_of((old self).kept(), old @position)
 
   @found = none
   @advance()
@@ -79,9 +81,10 @@ pub fn Scanner.skip(edit self) {
 }
 
 fn Scanner.search(edit self) {
-  claim @backlog() <= (old self).backlog() and @has_searched()
+  claim @is_rest_of((old self).kept(), old @position) and @has_searched()
 
   while @found is none and @backlog() >= lead_in_bits {
+    invariant @is_rest_of((old self).kept(), old @position)
     decreases @backlog()
 
     @found = new_lead_in(@heard[@start..@end], @sent[@start..max(@start, @sent_end)])
@@ -113,19 +116,33 @@ fn Scanner.make_room(edit self) {
 fn new_lead_in(heard: [i8], sent: [Bool]) -> LeadIn? {
   require heard.size >= lead_in_bits, sent.size <= heard.size
 
+  // Whatever a packet with no wrong bits spells, nothing is found that silence wouldn't have given.
+  claim if has_no_wrong_bits(heard, sent) and result is not none {
+    result == read_lead_in(silenced(heard[..256], sent.size))
+  }
+
+  // A noiseless lead-in is found if it differs at all from what the recovered packet sent there.
+  claim if read_lead_in(heard[..256]) is some(real) and breaks_in(real, heard, sent) {
+    result == real
+  }
+
   lead_in = try read_lead_in(heard[..lead_in_bits])
   if sent.is_empty() or not is_lookalike(lead_in, heard, sent) { return lead_in }
 
   // If a real one cut off just a few bits, they may have matched by chance. So try it without them.
   var unexplained = [i8(0); lead_in_bits]
   for at in sent.size..lead_in_bits { unexplained[at] = heard[at] }
+  prove unexplained == silenced(heard[..256], sent.size)
   read_lead_in(unexplained)
 }
 
 // Whether the recovered packet fits what was heard at least as well as this lead-in does, and was
 // still on the air during the body that it announces.
 fn is_lookalike(lead_in: LeadIn, heard: [i8], sent: [Bool]) -> Bool {
-  require sent.size <= heard.size
+  require heard.size >= lead_in_bits, sent.size <= heard.size
+  claim if has_no_wrong_bits(heard, sent) { result }
+  claim if breaks_in(lead_in, heard, sent) { not result }
+  claim never panics
 
   head = heard[..min(lead_in_bits, sent.size)]
   written = write_lead_in(lead_in.frame_size)
@@ -139,6 +156,8 @@ fn is_lookalike(lead_in: LeadIn, heard: [i8], sent: [Bool]) -> Bool {
 
 // A bit that wasn't heard isn't wrong.
 inline fn count_wrong(heard: [i8], is_one: fn(Int) -> Bool) -> Size {
+  claim (result == 0) == every at, bit in heard { bit == 0 or (bit > 0) == is_one(at) }
+
   var wrong: Size = 0
   for at, bit in heard {
     if bit != 0 and (bit > 0) != is_one(at) { wrong += 1 }
@@ -151,3 +170,29 @@ inline fn count_wrong(heard: [i8], is_one: fn(Int) -> Bool) -> Size {
 
 // No lead-in is waiting to be found, unless it's behind the one that was.
 pub spec fn Scanner.has_searched(self) -> Bool { @found is not none or @backlog() < 256 }
+
+pub spec fn Scanner.kept(self) -> [i8] { @heard[@start..@end] }
+
+// Whether it holds the end of these bits, and knows its position, given that of their first.
+pub spec fn Scanner.is_rest_of(self, bits: [i8], first: u64) -> Bool {
+  passed = bits.size - @backlog()
+  passed >= 0 and @kept() == bits[passed..] and @position == (Int(first) + passed) % (1 << 64)
+}
+
+spec fn has_no_wrong_bits(heard: [i8], sent: [Bool]) -> Bool {
+  every at in 0..min(heard.size, sent.size) { heard[at] == 0 or (heard[at] > 0) == sent[at] }
+}
+
+spec fn silenced(heard: [i8], count: Int) -> [i8] {
+  range_list(0, heard.size).map(at => if at < count { 0 } else { heard[at] })
+}
+
+// Whether `heard` begins with this lead-in, noiseless, and that isn't what was sent.
+spec fn breaks_in(lead_in: LeadIn, heard: [i8], sent: [Bool]) -> Bool {
+  require heard.size >= 256
+
+  written = write_lead_in(lead_in.frame_size)
+  not has_no_wrong_bits(heard[..256], sent) and every at in 0..256 {
+    heard[at] != 0 and (heard[at] > 0) == (is_bit_set(written, at) != lead_in.is_inverted)
+  }
+}
