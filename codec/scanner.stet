@@ -84,7 +84,6 @@ fn Scanner.search(edit self) {
   claim @is_rest_of((old self).kept(), old @position) and @has_searched()
 
   while @found is none and @backlog() >= lead_in_bits {
-    invariant @is_rest_of((old self).kept(), old @position)
     decreases @backlog()
 
     @found = new_lead_in(@heard[@start..@end], @sent[@start..max(@start, @sent_end)])

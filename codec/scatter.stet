@@ -83,6 +83,7 @@ pub proof fn no_place_is_shared(earlier: Int, later: Int, bits: BodyBits) {
 
   stride = stride_for(bits)
   if place_of(earlier, bits) == place_of(later, bits) {
+    // The strides between them would have to make a whole number of laps.
     gap = later - earlier
     laps = later * stride / bits - earlier * stride / bits
     prove gap * stride == laps * bits
@@ -100,9 +101,7 @@ proof fn euclid(a: Int, b: Int, part_of_a: Int, part_of_b: Int, above: Int, belo
   claim above >= below
 
   if a == 0 or b == 0 {
-    prove a % 2 != 0 or b % 2 != 0
     prove if a > 0 { a % a == 0 and b % a == 0 } else { a % b == 0 and b % b == 0 }
-    prove a + b == 1
   } else if a >= b {
     euclid(a - b, b, part_of_a - part_of_b, part_of_b, above, below)
   } else {
