@@ -37,7 +37,6 @@ pub type Outcome = decoded(Decoded) | lost(Lost) | too_long
 pub type Receiver { settings: Settings, scanner: Scanner }
   // It keeps room for one packet of its largest size, and never more.
   claim @scanner.capacity() == 24 * @settings.largest_frame + 368
-
   claim is_up_to_date(@scanner, @settings.largest_frame)
 
 data Settings { seed: u32, largest_frame: FrameSize, round_limit: Size }
@@ -95,6 +94,12 @@ fn collect_reports(edit scanner: Scanner, settings: Settings, has_ended: Bool) -
   claim scanner.capacity() == (old scanner).capacity()
   claim is_up_to_date(scanner, settings.largest_frame)
   claim if has_ended { scanner.found is none }
+
+  // No lead-in can make it build a larger decoder than it was made for.
+  claim before Decoder.new(frame_size, _) { frame_size <= settings.largest_frame }
+  claim every report in result {
+    (report.outcome is :too_long) == (report.frame_size > settings.largest_frame)
+  }
 
   var reports = List<Report>()
   while scanner.found is some(found) {
