@@ -42,3 +42,13 @@ None.
 - A bit with no evidence either way is taken to be 0.
 - A lost frame's best guess isn't returned.
 - The seed isn't an address: a strong frame can decode under the wrong one.
+- A packet that's too long is reported as soon as its lead-in is read, and nothing waits for its
+  announced length.
+- If the stream ends before a lead-in's last bit, that packet isn't reported.
+- In an inverted packet, a soft bit of -128 is read as 127.
+- A lead-in that begins inside a recovered packet is taken for that packet's own bits if the packet
+  fits those signs at least as well, and also fits two thirds of the signs in the body that the
+  lead-in announces, as far as the two overlap. It then counts only if its part after the packet's
+  end is enough alone. This is where rule 14 outranks rule 17, and it can only hide a noiseless
+  packet if the cut one was about to send the same lead-in at that very bit.
+- Positions are counted in 64 bits, and start again from 0 after 2^64 soft bits.

@@ -9,9 +9,60 @@ generated from the frame's length and a seed. Two decoders then take turns refin
 beliefs, until the checksum passes, progress stalls or the round limit is reached. They use
 saturating 16-bit integers and sliding windows, and no floating point.
 
+A frame can be sent as a packet, which a listening station finds by itself, or bare, if the other
+end already knows its length and where it starts.
+
 ## Using it
 
 Add the package with `stet add PATH_TO_THIS_FOLDER radio/turbo`.
+
+### Packets
+
+```stet
+import radio/turbo
+
+fn main() {
+  frame = "CQ de N0CALL"
+  seed: u32 = 73  // Both ends have to agree on this. It isn't sent.
+  packet = turbo.Encoder(frame.size, seed).encode_packet(frame)
+
+  // A demodulator would supply these. Here there's some silence, and then a packet with a fade.
+  var heard = List.filled(5, i8(0)) + turbo.soft_bits(packet)
+  heard[400..500].fill(0)
+
+  var receiver = turbo.Receiver(seed, largest_frame: 256)
+  for piece in heard.chunks(64) {
+    for report in receiver.listen(piece) { show(report) }
+  }
+
+  for report in receiver.end_stream() { show(report) }
+}
+
+fn show(report: turbo.Report) {
+  outcome = match report.outcome {
+    :decoded(decoded) => "{decoded.frame.utf8_lossy()}, in round {decoded.rounds}"
+    :lost(lost) => "{lost}"
+    :too_long => "too long"
+  }
+
+  Console.print("{report.frame_size} bytes at bit {report.position}: {outcome}")
+}
+```
+
+| Call | What it does |
+|-|-|
+| `encoder.encode_packet(frame)` | Returns `packet_size(size)` bytes to send, which is `3 * size + 46`. The first 32 (`lead_in_size`) are the lead-in. |
+| `Receiver(seed, largest_frame, round_limit: 16)` | Makes a receiver for frames of 0 to `largest_frame` bytes, which is at most 8,188. |
+| `receiver.listen(soft)` | Takes the next piece of the stream, of any size, and returns the `Report`s that are ready. |
+| `receiver.end_stream()` | Reports all that's waiting. An unfinished packet is tried with its missing bits unheard, if the stream reached the end of its lead-in. The receiver is then as new. |
+
+A report has the `position` of the packet's first bit, from 0, its `frame_size` and its `outcome`.
+Packets may start at any bit, and may arrive with every sign inverted. Reports come in the order
+that the packets began, each no later than the piece with its last bit, unless it has to wait for an
+earlier packet's announced length to run out. A packet that's lost, too long or cut short doesn't
+hide one that begins inside it.
+
+### Bare frames
 
 ```stet
 import radio/turbo
@@ -43,17 +94,21 @@ fn main() {
 | `decoder.decode(soft, round_limit: 16)` | Takes a soft bit for each bit that was sent, and returns the `frame` and the `rounds` it took. If no round passes, it fails with `Lost`, whose `reason` is `:stalled` or `:out_of_rounds`. |
 | `soft_bits(bytes)` | Makes soft bits for a modem that only gives bytes. That costs about 2 dB. |
 
-`encode` and `decode` fail with `WrongSize` for an input of another size.
+`encode`, `encode_packet` and `decode` fail with `WrongSize` for an input of another size.
+
+### Soft bits
 
 A soft bit is an `i8`: positive for a 1, negative for a 0, and further from zero the surer the
 demodulator is. Scale a clean bit to about 32, and use 0 for one that wasn't heard. The noise level
 needn't be known, but the scale matters: on a path where bits given as ±32 lose 3% of frames, the
-same bits as ±1 lose 59%. Finding where a frame starts is the modem's job, and so is spreading out
-long fades.
+same bits as ±1 lose 59%. With bare frames, finding where one starts is the modem's job, and so is
+spreading out long fades.
 
 `stet run demo/main.stet` sends a message over weaker and weaker paths.
 
 ## What's sent
+
+A bare frame is sent as:
 
     parity of the block | its tail | block | parity of the shuffled block | its tail
 
@@ -64,7 +119,32 @@ long fades.
   byte: three pairs of an input and a parity bit, and two zeros.
 - The shuffle is an S-random interleaver, which codec/interleaver.stet defines. It isn't LTE's.
 
+A packet is a lead-in of 256 bits, and then a body. Bits are numbered from 0, in the order sent.
+
+**The lead-in** starts from these 32 bytes:
+
+    bf cc 4a 96 67 ef c6 49 9a 9c 4d 0f e0 76 e6 ac
+    a0 6e 4d 15 77 59 0d a1 cd 02 40 f9 8d 89 f3 0a
+
+1. Write the frame's size in bytes as 14 bits, highest first. The first seven are `a[0]` to `a[6]`,
+   and the rest are `b[0]` to `b[6]`.
+2. For `i` from 7 to 127, `a[i] = a[i-4] ^ a[i-7]` and `b[i] = b[i-4] ^ b[i-5] ^ b[i-6] ^ b[i-7]`,
+   where `^` is XOR.
+3. For `i` from 0 to 127, XOR `a[i] ^ b[i]` into bit `2 * i + 1` of those bytes.
+
+**The body** is the `n = 24 * size + 112` bits of the bare frame, reordered. The stride is the first
+whole number, from `floor(618 * n / 1000)` up, that has no factor in common with `n`. Bit `i` of the
+bare frame is bit `(i * stride) mod n` of the body.
+
+For example, "CQ CQ" with the seed 73 is:
+
+    bare     7b3a4e27834642ecf8c043512043516264e48f226bf01dff4fb89934dc
+    lead-in  bf881a8632eb874dcb8d4d1bf073a2f8b56f0810775d08f58c4644ac99dda65e
+    body     2367cc6713039b05a46c62aef1a933c8f111636b21da8668971c1f591d
+
 ## How well it does
+
+### Bare frames
 
 Frames lost, with soft bits from BPSK in simulated white noise (bench/losses.stet). The ratios are
 Es/N0, for each bit that's sent. The seed is 1, and the counts vary a little with other seeds.
@@ -82,6 +162,57 @@ Times on one x86-64 server core with AVX2 (bench/speed.stet). It hasn't been tim
 | 16 bytes | 4.7 µs | 0.16 µs | 2.1 µs | 3.9 µs | 12 KB |
 | 256 bytes | 76 µs | 2.2 µs | 9.1 µs | 24 µs | 22 KB |
 | 8,188 bytes | 3.6 ms | 68 µs | 380 µs | 1.2 ms | 333 KB |
+
+Two choices cost some frames, bare or in packets:
+
+- **The stall rule** gives up after four rounds without a gain, whatever the round limit, which
+  saves time on every hopeless frame. Of the 16-byte frames that stall at -3 dB, about a third
+  would have passed within 16 rounds.
+- **The windows** save keeping eight scores for every bit, but what a tail says moves back only 32
+  bits a round. So if a frame loses one whole parity and the end of its block, one faint wrong bit
+  in the other parity can lose it, where a decoder without windows would mend it at once.
+
+### Packets
+
+Of 10,000 packets in one stream, with noise between them and half of them inverted
+(bench/packet_losses.stet). There were no other reports.
+
+| Frame | Path | Missed | Lost |
+|-|-|-|-|
+| 256 bytes | -4 dB | 8 | 2 |
+| 16 bytes | -3 dB | 0 | 21 |
+| 256 bytes | -2 dB, hard bits only | 0 | 0 |
+| 256 bytes | 0 dB, and a run of 30% of the body unheard | 0 | 0 |
+| 256 bytes | 0 dB, and a run of 2% of the body replaced by random ±127 | 0 | 0 |
+
+A lead-in is read by its signs alone. It needs 116 more right than wrong, and 44 more among its even
+bits. That sets these limits, which bench/lead_ins.stet measures:
+
+- **A lead-in that's wiped out loses its packet,** with no report. A clean one survives having half
+  of its bits unheard, and a noisy one less. In white noise, the share that are missed or misread
+  is 0.04% at -4 dB, 0.24% at -4.5 dB, 1.1% at -5 dB and 10% at -6 dB. A misread one is reported
+  with the wrong size, as lost or too long.
+- **Noise passes for a lead-in** about once in 600 million bits (16 in ten billion). It's reported
+  as lost or too long. Unless it's too long, later reports wait for its announced length to run
+  out, so a smaller `largest_frame` makes that wait rarer and shorter.
+
+A frame can be chosen so that its body spells out a lead-in. If that frame is recovered, the
+receiver encodes it again, and ignores what its bits explain. If it's lost or too long, the
+lookalike is reported too.
+
+Times on the same core (bench/receiver_speed.stet). Listening to noise takes 34 ns a bit. Memory is
+for a receiver whose largest frame is that size.
+
+| Frame | Encode a packet | Receive at -3 dB | A false lead-in | Memory at rest | While decoding |
+|-|-|-|-|-|-|
+| 16 bytes | 1.4 µs | 51 µs | 57 µs | 1.5 KB | 16 KB |
+| 256 bytes | 15 µs | 350 µs | 160 µs | 13 KB | 51 KB |
+| 8,188 bytes | 660 µs | 13 ms | 6.3 ms | 394 KB | 1.2 MB |
+
+The peak is about 145 bytes for each byte of the largest frame, plus 14 KB, apart from the reports
+that a call returns. It's added up from the buffers' sizes, and was measured at 8,188 bytes. Each
+lead-in that's accepted costs a decoding, so a jammer who sends them back to back slows the largest
+receiver to about 40,000 bits a second, and one who overlaps them slows it further.
 
 ## What's proved
 
@@ -110,6 +241,21 @@ Times on one x86-64 server core with AVX2 (bench/speed.stet). It hasn't been tim
 The two proofs about windows stop at one window. What it's given is proved to be within bounds, but
 not to be the right part of the frame.
 
+Of packets:
+
+- A body has each bit of the bare frame exactly once. Putting a noiseless one back in order gives
+  a noiseless bare frame, whether or not it's inverted.
+- How the stream is cut into pieces never changes the reports.
+- A receiver never panics or hangs, whatever it hears. Its buffer never grows, and it never makes a
+  decoder for a frame that's longer than it accepts. Just those frames are reported as too long.
+- Any other outcome is what a new decoder, with the receiver's seed and round limit, says of the
+  body. So the rules above on the checksum, rounds and stalling hold for each packet.
+- After each piece, all that a receiver holds back is less than a lead-in, or less than the
+  announced length of one packet that it accepts.
+- Ending the stream leaves the receiver as new.
+
+That the right packets are found is only tested.
+
 ## What's only tested
 
 - That it corrects errors, over simulated noise and fades. slow/every_length.stet mends a wrong bit
@@ -126,7 +272,17 @@ not to be the right part of the frame.
 - That the shuffle of n bits keeps bits within √(n/8) of each other further apart than that. It
   usually reaches √(n/3).
 - That a hopeless frame stalls early.
-- That the package can be added to a new program, where the example above runs (test/add.sh).
+- That noiseless packets, back to back or with silence between, each come back once and in order,
+  with no other report. The tests include frames whose bodies spell out lead-ins and whole packets,
+  and test/listening.sh reads the lead-in of every size, after every amount of silence. One step is
+  proved: bits that agree with those recorded for a recovered packet give no lead-in that silence
+  wouldn't.
+- That reports have the right positions, come in order and on time, and that no packet hides
+  another, on generated streams of whole, cut, weak and overlong packets.
+- That at most 1% of packets are missed or lost on each path above (test/packet_losses.sh), and that
+  noise, silence and a stuck carrier give no frames.
+- That a packet matches samples from a separate program that follows the format above.
+- That the package can be added to a new program, where the examples above run (test/add.sh).
 
 A wrong frame can pass a 32-bit checksum by chance, about once in four billion rounds on noise. The
 checksum is no defense against a forged frame.

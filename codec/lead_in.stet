@@ -55,8 +55,8 @@ pub fn write_lead_in(frame_size: FrameSize) -> [u8; lead_in_size] {
 pub data LeadIn { frame_size: FrameSize, is_inverted: Bool }
 
 // Agreement is the number of signs that are right, less the number that are wrong. At -4 dB a
-// lead-in's is about 160, and falls short of this once in 5,000 times. Noise reaches it, for some
-// size, about once in 500 million bits.
+// lead-in's is about 160, and falls short of this once in 3,000 times. Noise reaches it, for some
+// size, about once in 600 million bits.
 const min_agreement = 116
 
 // Below this, it isn't worth trying every size.
