@@ -1,7 +1,12 @@
 # Notes
 
 ## Open questions about the spec
-None.
+- **Should a repeat's second try have a round limit of its own?** Rules 5 and 19 say that a packet
+  never runs past the limit, and the ticket on repeats doesn't lift that. So the two tries share it,
+  and a packet that uses it all up by itself has no rounds left for combining.
+- **Should a packet that's recovered by combining hide the lookalikes in its body?** That could also
+  hide a real packet that comes back with the option off, against rule 21. So it doesn't, and
+  they're reported just as they are with the option off.
 
 ## Rules that must always hold
 1. Two stations with the same frame length and seed get the same shuffle, and it never loses or
@@ -16,7 +21,7 @@ None.
    memory that its largest frame needs.
 8. What's sent is the block and both parities with their tails, as README.md lays them out.
 9. A frame is given up as stalled only by the rule below.
-10. One frame never affects the next.
+10. One frame never affects the next, except by rule 20.
 11. However strong or contrary the signal, the 16-bit scores never saturate on the best path.
 12. If no bit is wrong and either parity was heard in full, the frame comes back within 16 rounds,
     however much of the rest is missing.
@@ -31,6 +36,15 @@ None.
     length, even if the cut one is recovered.
 18. Ending the stream reports every packet whose lead-in was heard, and leaves the receiver as new.
 19. Rules 4, 5 and 9 hold for each packet.
+20. A receiver that I ask to combine repeats keeps what it heard of its latest lost packet, and of
+    that one alone. A packet of the same length that can't be recovered by itself is tried together
+    with it. If that gives a frame, the later report has it, and nothing is kept. Otherwise the
+    later packet is lost, and is kept instead, whatever its length. A packet that's recovered by
+    itself or is too long leaves the kept one alone. Ending the stream drops it, after the waiting
+    packets have been tried.
+21. A packet that I send, and that comes back without combining, comes back with it, with the same
+    report.
+22. Unless I ask it to combine repeats, a receiver's reports and speed are unaffected by the option.
 
 ## Other rules
 - A round's confidence has two measures, each added up over both decoders: the strength of their
@@ -46,9 +60,13 @@ None.
   announced length.
 - If the stream ends before a lead-in's last bit, that packet isn't reported.
 - In an inverted packet, a soft bit of -128 is read as 127.
-- A lead-in that begins inside a recovered packet is taken for that packet's own bits if the packet
-  fits those signs at least as well, and also fits two thirds of the signs in the body that the
-  lead-in announces, as far as the two overlap. It then counts only if its part after the packet's
-  end is enough alone. This is where rule 14 outranks rule 17, and it can only hide a noiseless
-  packet if the cut one was about to send the same lead-in at that very bit.
+- A lead-in that begins inside a packet that was recovered by itself is taken for that packet's own
+  bits if the packet fits those signs at least as well, and also fits two thirds of the signs in the
+  body that the lead-in announces, as far as the two overlap. It then counts only if its part after
+  the packet's end is enough alone. This is where rule 14 outranks rule 17, and it can only hide a
+  noiseless packet if the cut one was about to send the same lead-in at that very bit.
+- Two copies are combined by adding their soft bits, each the right way up. A sum stops at -128 or
+  127.
+- A packet that's tried twice reports the rounds of both tries. If it's still lost, the reason is
+  the second try's. Each try is judged for stalling by itself.
 - Positions are counted in 64 bits, and start again from 0 after 2^64 soft bits.
