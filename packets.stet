@@ -34,21 +34,25 @@ pub data Report { position: u64, frame_size: FrameSize, outcome: Outcome }
 pub type Outcome = decoded(Decoded) | lost(Lost) | too_long
 
 // Finds and decodes the packets in a stream of soft bits.
-pub type Receiver { settings: Settings, scanner: Scanner }
+pub type Receiver { settings: Settings, scanner: Scanner, combiner: Combiner? }
   // It keeps room for one packet of its largest size, and never more.
   claim @scanner.capacity() == 24 * @settings.largest_frame + 368
   claim is_up_to_date(@scanner, @settings.largest_frame)
 
 data Settings { seed: u32, largest_frame: FrameSize, round_limit: Size }
 
+// With `combine_repeats`, it keeps its latest lost packet. The next that can't be recovered by
+// itself is tried together with that one, if they have the same length.
 pub fn Receiver.new(
   seed: u32,
   largest_frame: FrameSize,
   round_limit: Size = default_round_limit,
+  combine_repeats: Bool = false,
 ) -> Receiver {
   Receiver {
     settings: Settings { seed, largest_frame, round_limit },
     scanner: Scanner(largest_frame),
+    combiner: if combine_repeats { Combiner {} } else { none },
   }
 }
 
@@ -73,7 +77,7 @@ pub fn Receiver.listen(edit self, soft: [SoftBit]) -> List<Report> {
 
 fn Receiver.hear(edit self, bit: SoftBit) -> List<Report> {
   @scanner.hear(bit)
-  collect_reports(edit @scanner, @settings, has_ended: false)
+  collect_reports(edit @scanner, edit @combiner, @settings, has_ended: false)
 }
 
 // Reports every packet that's still waiting, with any missing bits unheard. The receiver is then as
@@ -81,15 +85,26 @@ fn Receiver.hear(edit self, bit: SoftBit) -> List<Report> {
 pub fn Receiver.end_stream(edit self) -> List<Report> {
   claim terminates
   claim @settings == old @settings
-  claim self == Receiver(@settings.seed, @settings.largest_frame, @settings.round_limit)
+  claim self == Receiver(
+    @settings.seed,
+    @settings.largest_frame,
+    @settings.round_limit,
+    old @combiner is not none,
+  )
 
-  reports = collect_reports(edit @scanner, @settings, has_ended: true)
+  reports = collect_reports(edit @scanner, edit @combiner, @settings, has_ended: true)
   @scanner = Scanner(@settings.largest_frame)
+  if @combiner is not none { @combiner = Combiner {} }
   reports
 }
 
 // Reports packets until there are no more, or one has to wait for the rest of its body.
-fn collect_reports(edit scanner: Scanner, settings: Settings, has_ended: Bool) -> List<Report> {
+fn collect_reports(
+  edit scanner: Scanner,
+  edit combiner: Combiner?,
+  settings: Settings,
+  has_ended: Bool,
+) -> List<Report> {
   proved require scanner.has_searched()
   claim scanner.capacity() == (old scanner).capacity()
   claim is_up_to_date(scanner, settings.largest_frame)
@@ -105,12 +120,16 @@ fn collect_reports(edit scanner: Scanner, settings: Settings, has_ended: Bool) -
   while scanner.found is some(found) {
     decreases scanner.backlog()
 
-    outcome: Outcome = if found.frame_size > settings.largest_frame {
+    var outcome: Outcome = if found.frame_size > settings.largest_frame {
       :too_long
     } else if has_ended or scanner.backlog() >= packet_bits(found.frame_size) {
       decode_packet(edit scanner, found, settings)
     } else {
       break
+    }
+
+    if outcome is :lost(alone) and edit combiner is some(repeats) {
+      outcome = repeats.retry(scanner.body(), found, alone, settings)
     }
 
     reports.push(Report { position: scanner.position, frame_size: found.frame_size, outcome })

@@ -5,7 +5,7 @@ pub module
 
 must not panic
 
-part packets
+part packets, repeats
 
 import ./codec/component { Component, Received }
 import ./codec/interleaver { Interleaver }

@@ -27,6 +27,10 @@ pub fn recovers(report: Report, position: Size, frame: [u8]) -> Bool {
     and decoded.frame == frame
 }
 
+pub fn loses(report: Report, position: Size, frame_size: FrameSize) -> Bool {
+  report.position == position and report.frame_size == frame_size and report.outcome is :lost(_)
+}
+
 // Gives a new receiver the stream as one piece, and ends it.
 pub fn all_reports(stream: [SoftBit], largest_frame: FrameSize = 8188) -> List<Report> {
   var receiver = Receiver(seed, largest_frame)

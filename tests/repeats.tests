@@ -1,0 +1,126 @@
+// A receiver that combines repeats.
+
+import random
+import turbo { Receiver, Report, SoftBit }
+
+import ./air { call, intact, loses, packet, recovers, seed, silence }
+
+const f = random_frame(1)
+const g = random_frame(2)
+
+fn random_frame(rng_seed: u32) -> List<u8> {
+  var rng = random.new(rng_seed)
+  rng.bytes(256)
+}
+
+// Neither the front of a packet nor its back is enough alone.
+fn front(frame: [u8]) -> List<SoftBit> {
+  var soft = packet(frame)
+  soft[256 + 1900..].fill(0)
+  soft
+}
+
+fn back(frame: [u8]) -> List<SoftBit> {
+  var soft = packet(frame)
+  soft[256..6512 - 1900].fill(0)
+  soft
+}
+
+fn heard_as(soft: [SoftBit], one: SoftBit, zero: SoftBit) -> List<SoftBit> {
+  soft.map(bit => if bit > 0 { one } else if bit < 0 { zero } else { 0 })
+}
+
+fn combining() -> Receiver { Receiver(seed, 8188, round_limit: 32, combine_repeats: true) }
+
+// The reports that are ready by the stream's last bit. There can't be any others.
+fn reports_of(stream: [SoftBit], take receiver: Receiver = combining()) -> List<Report> {
+  reports = receiver.listen(stream)
+  expect receiver.end_stream() == []
+  reports
+}
+
+test "a lost packet is reported at once, and its repeat has the frame" {
+  var receiver = combining()
+  expect receiver.listen(front(f)) is [first] and loses(first, 0, 256)
+  expect receiver.listen(back(f)) is [second] and recovers(second, 6512, f)
+}
+
+test "repeats aren't combined unless that's asked for" {
+  expect reports_of(front(f) + back(f), Receiver(seed, 8188, 32)) is [first, second]
+    and loses(first, 0, 256)
+    and loses(second, 6512, 256)
+}
+
+test "either copy may be inverted, loud or faint" {
+  stream = each(
+    heard_as(front(f), -128, 127) + back(f),
+    heard_as(front(f), 1, -1) + heard_as(back(f), -1, 1),
+  )
+  expect reports_of(stream) is [first, second]
+    and loses(first, 0, 256)
+    and recovers(second, 6512, f)
+}
+
+test "a packet that's recovered by itself leaves the kept one alone" {
+  expect reports_of(front(f) + silence(5) + packet(call) + back(f)) is [first, second, third]
+    and loses(first, 0, 256)
+    and second == intact(6517, call)
+    and recovers(third, 7173, f)
+}
+
+test "so does one of the same length" {
+  expect reports_of(front(f) + packet(g) + back(f)) is [first, second, third]
+    and loses(first, 0, 256)
+    and second == intact(6512, g)
+    and recovers(third, 13_024, f)
+}
+
+test "so does one that's too long" {
+  receiver = Receiver(seed, 256, combine_repeats: true)
+  expect reports_of(front(f) + packet([0; 257]) + back(f), receiver) is [first, second, third]
+    and loses(first, 0, 256)
+    and second == Report { position: 6512, frame_size: 257, outcome: :too_long }
+    and recovers(third, 13_048, f)
+}
+
+test "a lost packet takes the place of one that didn't help it" {
+  expect reports_of(front(g) + front(f) + back(f)) is [first, second, third]
+    and loses(first, 0, 256)
+    and loses(second, 6512, 256)
+    and recovers(third, 13_024, f)
+}
+
+test "parts of two different frames give no frame" {
+  expect reports_of(front(g) + back(f)) is [first, second]
+    and loses(first, 0, 256)
+    and loses(second, 6512, 256)
+}
+
+test "nothing is kept once two copies have given a frame" {
+  expect reports_of(front(f) + back(f) + each(front(f), back(f))) is [first, second, third]
+    and loses(first, 0, 256)
+    and recovers(second, 6512, f)
+    and loses(third, 13_024, 256)
+}
+
+test "a lost packet of another length takes the kept one's place" {
+  stream = front(f) + packet([0; 16])[..256] + silence(496) + back(f)
+  expect reports_of(stream) is [first, second, third]
+    and loses(first, 0, 256)
+    and loses(second, 6512, 16)
+    and loses(third, 7264, 256)
+}
+
+test "ending the stream tries an unfinished packet with the kept one" {
+  var receiver = combining()
+  expect receiver.listen(back(f) + packet(f)[..256 + 1900]) is [first] and loses(first, 0, 256)
+  expect receiver.end_stream() is [second] and recovers(second, 6512, f)
+}
+
+test "ending the stream drops the kept packet, and leaves the option on" {
+  var receiver = combining()
+  expect receiver.listen(front(f)) is [first] and loses(first, 0, 256)
+  expect receiver.end_stream() == []
+  expect receiver.listen(back(f)) is [second] and loses(second, 0, 256)
+  expect receiver.listen(front(f)) is [third] and recovers(third, 6512, f)
+}
