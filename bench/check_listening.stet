@@ -12,11 +12,13 @@ fn main() {
   check_every_lead_in()
   check_empty_air()
   check_longest_packet()
-  check_flood()
+  check_longest_repeat()
+  check_flood(combine_repeats: false)
+  check_flood(combine_repeats: true)
 }
 
-fn all_reports(stream: [SoftBit]) -> List<Report> {
-  var receiver = Receiver(seed, max_frame_size)
+fn all_reports(stream: [SoftBit], combine_repeats: Bool = false) -> List<Report> {
+  var receiver = Receiver(seed, max_frame_size, combine_repeats: combine_repeats)
   reports = receiver.listen(stream)
   reports + receiver.end_stream()
 }
@@ -68,16 +70,31 @@ fn check_longest_packet() {
   if reports.size != 2 or recovered != 2 { panic("the longest packet didn't cross a weak path") }
 }
 
+fn check_longest_repeat() {
+  var rng = random.new(1)
+  frame = rng.bytes(max_frame_size)
+  packet = Encoder(frame.size, seed).encode_packet(frame)
+  first = channel.transmit(packet, -5.5, edit rng)
+  second = channel.transmit(packet, -5.5, edit rng)
+
+  outcomes = all_reports(first + second, combine_repeats: true).map(report => report.outcome)
+  if not (outcomes is [:lost(_), :decoded(decoded)] and decoded.frame == frame) {
+    panic("two copies of the longest packet weren't combined")
+  }
+}
+
 // Lead-ins with no bodies keep the receiver's buffer full, and each one costs it a long decoding.
-fn check_flood() {
+// With combining, the sizes come in pairs, so that every other one costs it two.
+fn check_flood(combine_repeats: Bool) {
   var stream = List<SoftBit>()
   for index in 0..1000 {
-    stream += turbo.soft_bits(write_lead_in(max_frame_size - index % 3))
+    step = if combine_repeats { index / 2 } else { index }
+    stream += turbo.soft_bits(write_lead_in(max_frame_size - step % 3))
   }
 
   stream += turbo.soft_bits(Encoder(1, seed).encode_packet("K"))
 
-  reports = all_reports(stream)
+  reports = all_reports(stream, combine_repeats)
   if reports.map(report => report.position) != List.filled_by(1001, index => u64(256 * index))
       or not reports[..1000].all(report => report.outcome is :lost(_))
       or reports[1000].outcome != :decoded(Decoded { frame: ['K'], rounds: 0 }) {

@@ -1,0 +1,68 @@
+// Measures how many frames come back when each is sent twice running, and fails if combining
+// recovers fewer than four in five at -5.5 dB. test/repeats.sh runs it.
+
+import random
+import turbo { Encoder, Receiver, Report }
+
+import ../demo/channel
+
+const count = 2000
+const seed = 73
+const size = 256
+
+fn main() {
+  Console.print("Es/N0 dB | round limit | come back alone | with combining, of {count} frames")
+  for snr_db in [-4.5, -5.0, -5.5, -6.0] {
+    for round_limit in [turbo.default_round_limit, 32] {
+      recovered = measure(snr_db, round_limit)
+      if snr_db == -5.5 and 5 * recovered < 4 * count { panic("that's fewer than four in five") }
+    }
+  }
+}
+
+// The packets are all in one stream, with noise between them, and half of them are inverted.
+// Returns the number of frames that come back with combining.
+fn measure(snr_db: F64, round_limit: Size) -> Size {
+  encoder = Encoder(size, seed)
+  var plain = Receiver(seed, turbo.max_frame_size, round_limit), alone = List<Report>()
+  var combining = Receiver(seed, turbo.max_frame_size, round_limit, combine_repeats: true)
+  var combined = List<Report>(), sent = Map<u64, List<u8>>(), rng = random.new(1), position = 0
+  for _ in 0..count {
+    frame = rng.bytes(size)
+    for _ in 0..2 {
+      gap = channel.noise(rng.below(500), 32.0 * channel.deviation_at(snr_db), edit rng)
+      inversion: u8 = if rng.below(2) == 0 { 0 } else { 0xff }
+      packet = encoder.encode_packet(frame).map(byte => byte ^ inversion)
+      heard = gap + channel.transmit(packet, snr_db, edit rng)
+
+      sent[u64(position + gap.size)] = frame
+      position += heard.size
+      alone += plain.listen(heard)
+      combined += combining.listen(heard)
+    }
+  }
+
+  alone += plain.end_stream()
+  combined += combining.end_stream()
+  for index, report in alone {
+    if report.outcome is :decoded(_) and combined[index] != report {
+      panic("combining changed the report of a packet that comes back alone")
+    }
+  }
+
+  recovered = count_frames(combined, sent)
+  Console.print("{snr_db} | {round_limit} | {count_frames(alone, sent)} | {recovered}")
+  recovered
+}
+
+// A frame counts once, even if both copies come back.
+fn count_frames(reports: [Report], sent: Map<u64, List<u8>>) -> Size {
+  var frames = Set<List<u8>>()
+  for report in reports {
+    :decoded(decoded) = report.outcome else continue
+    if sent.get(report.position) != decoded.frame { panic("a wrong frame came back") }
+    frames.add(decoded.frame)
+  }
+
+  frames.size
+}
