@@ -1,6 +1,6 @@
 // Helpers for the tests of a receiver.
 
-import turbo { Decoded, Encoder, FrameSize, Receiver, Report, SoftBit }
+import turbo { Decoded, Decoder, Encoder, FrameSize, Lost, Outcome, Receiver, Report, SoftBit }
 
 pub const seed: u32 = 73
 pub const call = "CQ de N0CALL"
@@ -36,4 +36,19 @@ pub fn all_reports(stream: [SoftBit], largest_frame: FrameSize = 8188) -> List<R
   var receiver = Receiver(seed, largest_frame)
   reports = receiver.listen(stream)
   reports + receiver.end_stream()
+}
+
+// The bare frame in the packet that `soft` begins with, by README.md's format.
+pub fn plain_body(soft: [SoftBit], frame_size: FrameSize) -> List<SoftBit> {
+  bits = 24 * frame_size + 112
+  var stride = 618 * bits / 1000
+  while stride.gcd(bits) > 1 { stride += 1 }
+
+  sign = Int(soft[0]).sign()  // A lead-in begins with a 1.
+  List.filled_by(bits, at => i8(min(sign * (soft.get(256 + at * stride % bits) else 0), 127)))
+}
+
+pub fn plain_decode(body: [SoftBit], frame_size: FrameSize, round_limit: Size) -> Outcome {
+  var decoder = Decoder(frame_size, seed)
+  :decoded(decoder.decode(body, round_limit) catch Lost(lost) { return :lost(lost) })
 }

@@ -1,9 +1,10 @@
 // A receiver that combines repeats.
 
 import random
-import turbo { Receiver, Report, SoftBit }
+import turbo { Decoded, Lost, Receiver, Report, SoftBit }
 
-import ./air { call, intact, loses, packet, recovers, seed, silence }
+import ./air { all_reports, call, intact, loses, packet, recovers, seed, silence }
+import ./forging { frame_that_sends }
 
 const f = random_frame(1)
 const g = random_frame(2)
@@ -123,4 +124,54 @@ test "ending the stream drops the kept packet, and leaves the option on" {
   expect receiver.end_stream() == []
   expect receiver.listen(back(f)) is [second] and loses(second, 0, 256)
   expect receiver.listen(front(f)) is [third] and recovers(third, 6512, f)
+}
+
+test "a copy that's cut short by its own repeat is still of use" {
+  expect reports_of(packet(f)[..256 + 1900] + back(f)) is [first, second]
+    and loses(first, 0, 256)
+    and recovers(second, 2156, f)
+}
+
+test "a packet's two tries share the round limit, and its report counts both" {
+  // A body that wasn't heard stalls after four rounds, alone or with another.
+  (round_limit, lost) = each(
+    (0, Lost { reason: :out_of_rounds, rounds: 0 }),
+    (4, Lost { reason: :out_of_rounds, rounds: 4 }),
+    (7, Lost { reason: :out_of_rounds, rounds: 7 }),
+    (8, Lost { reason: :stalled, rounds: 8 }),
+    (32, Lost { reason: :stalled, rounds: 8 }),
+  )
+  empty = packet(call)[..256] + silence(400)
+  receiver = Receiver(seed, 12, round_limit, combine_repeats: true)
+  expect reports_of(empty + empty, receiver) is [_, second] and second.outcome == :lost(lost)
+}
+
+test "two overlapping parts that make an intact block need no rounds, however loud they are" {
+  whole = each(packet(f), heard_as(packet(f), 127, -128))
+  stream = whole[..4000] + silence(2512) + whole[..256] + silence(2744) + whole[3000..]
+  expect reports_of(stream, Receiver(seed, 256, 0, combine_repeats: true)) is [first, second]
+    and loses(first, 0, 256)
+    and second == intact(6512, f)
+}
+
+test "a combined packet doesn't hide one that cuts it, even one that it was about to spell out" {
+  start = 6512 - each(256, 368, 500)
+  frame = frame_that_sends(packet("").first_items(6512 - start), start, 256)
+  stream = front(frame) + back(frame)[..start] + packet("") + silence(500)
+  expect all_reports(stream).last() == intact(6512 + start, "")
+  expect reports_of(stream) is [_, second, third]
+    and recovers(second, 6512, frame)
+    and third == intact(6512 + start, "")
+}
+
+test "nor one whose lead-in is barely enough, and begins with the bit that it cuts" {
+  var barely = packet(call)
+  barely[116..256].fill(0)
+  if (barely[0] > 0) != (packet(f)[6511] > 0) { barely = heard_as(barely, -32, 32) }
+
+  stream = front(f) + back(f)[..6511] + barely
+  expect all_reports(stream).last() == intact(13_023, call)
+  expect reports_of(stream) is [_, second, third]
+    and recovers(second, 6512, f)
+    and third == intact(13_023, call)
 }

@@ -1,10 +1,10 @@
 // The receiver's rules, on generated streams.
 
 import random
-import turbo { Decoder, Lost, Outcome, Receiver, Report, SoftBit }
+import turbo { Outcome, Receiver, Report, SoftBit }
 
 import ../codec/lead_in
-import ./air { all_reports, intact, packet, seed, silence }
+import ./air { all_reports, intact, packet, plain_body, plain_decode, seed, silence }
 import ./forging { frame_that_sends }
 
 // The receiver's buffer is this small so that the streams fill it many times.
@@ -137,15 +137,7 @@ test "every lead-in is reported, in order and on time" (events: Events, rng_seed
 fn plain_outcome(soft: [SoftBit], frame_size: turbo.FrameSize, round_limit: Size) -> Outcome {
   if frame_size > largest { return :too_long }
 
-  bits = 24 * frame_size + 112
-  var stride = 618 * bits / 1000
-  while stride.gcd(bits) > 1 { stride += 1 }
-
-  sign = Int(soft[0]).sign()  // A lead-in begins with a 1.
-  coded =
-    List.filled_by(bits, at => i8(min(sign * (soft.get(256 + at * stride % bits) else 0), 127)))
-  var decoder = Decoder(frame_size, seed)
-  :decoded(decoder.decode(coded, round_limit) catch Lost(lost) { return :lost(lost) })
+  plain_decode(plain_body(soft, frame_size), frame_size, round_limit)
 }
 
 test "each packet gets the answer that a decoder gives its body" (events: Events, rng_seed: u32) {
