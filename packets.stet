@@ -38,6 +38,8 @@ pub type Receiver { settings: Settings, scanner: Scanner, combiner: Combiner? }
   // It keeps room for one packet of its largest size, and never more.
   claim @scanner.capacity() == 24 * @settings.largest_frame + 368
   claim is_up_to_date(@scanner, @settings.largest_frame)
+  // If it combines repeats, it also keeps at most one body of that size.
+  claim kept_bits(@combiner) <= 24 * @settings.largest_frame + 112
 
 data Settings { seed: u32, largest_frame: FrameSize, round_limit: Size }
 
@@ -109,6 +111,8 @@ fn collect_reports(
   claim scanner.capacity() == (old scanner).capacity()
   claim is_up_to_date(scanner, settings.largest_frame)
   claim if has_ended { scanner.found is none }
+  claim (combiner is none) == (old combiner is none)
+  claim kept_bits(combiner) <= max(kept_bits(old combiner), 24 * settings.largest_frame + 112)
 
   // No lead-in can make it build a larger decoder than it was made for.
   claim before Decoder.new(frame_size, _) { frame_size <= settings.largest_frame }
@@ -120,16 +124,12 @@ fn collect_reports(
   while scanner.found is some(found) {
     decreases scanner.backlog()
 
-    var outcome: Outcome = if found.frame_size > settings.largest_frame {
+    outcome: Outcome = if found.frame_size > settings.largest_frame {
       :too_long
     } else if has_ended or scanner.backlog() >= packet_bits(found.frame_size) {
-      decode_packet(edit scanner, found, settings)
+      receive_packet(edit scanner, edit combiner, found, settings)
     } else {
       break
-    }
-
-    if outcome is :lost(alone) and edit combiner is some(repeats) {
-      outcome = repeats.retry(scanner.body(), found, alone, settings)
     }
 
     reports.push(Report { position: scanner.position, frame_size: found.frame_size, outcome })
@@ -137,6 +137,43 @@ fn collect_reports(
   }
 
   reports
+}
+
+fn receive_packet(
+  edit scanner: Scanner,
+  edit combiner: Combiner?,
+  found: LeadIn,
+  settings: Settings,
+) -> Outcome {
+  // Only a packet that's lost by itself is tried again, or changes what's kept.
+  claim Combiner.retry.calls.size
+    == Int(old combiner is not none and decode_packet returned :lost(_))
+  claim Combiner.retry called or combiner == old combiner
+  claim every decode_packet returned outcome {
+    result == outcome or (outcome is :lost(_) and old combiner is not none)
+  }
+
+  claim before Combiner.retry(repeats, given, lead_in, alone, used) {
+    repeats == old combiner
+      and given == (old scanner).body()
+      and lead_in == found
+      and used == settings
+      and decode_packet returned :lost(alone)
+  }
+
+  claim every Combiner.retry(repeats) returned outcome { result == outcome and combiner == repeats }
+
+  // However many tries it has, the rules on the checksum and the rounds hold for the whole packet.
+  claim (result is :decoded(_)) == (layout.passes_checksum returned true)
+  claim rounds_of(result) == Decoder.run_round.calls.size
+  claim rounds_of(result) <= settings.round_limit
+
+  outcome = decode_packet(edit scanner, found, settings)
+  if outcome is :lost(alone) and edit combiner is some(repeats) {
+    return repeats.retry(scanner.body(), found, alone, settings)
+  }
+
+  outcome
 }
 
 fn decode_packet(edit scanner: Scanner, found: LeadIn, settings: Settings) -> Outcome {
@@ -156,6 +193,7 @@ fn decode_packet(edit scanner: Scanner, found: LeadIn, settings: Settings) -> Ou
 
   claim (result is :decoded(_)) == (layout.passes_checksum returned true)
   claim Decoder.run_round.calls.size <= settings.round_limit
+  claim rounds_of(result) == Decoder.run_round.calls.size
 
   soft = scatter.gather(scanner.body(), 8 * coded_size(found.frame_size), found.is_inverted)
   var decoder = Decoder(found.frame_size, settings.seed)
@@ -179,6 +217,16 @@ fn decode_packet(edit scanner: Scanner, found: LeadIn, settings: Settings) -> Ou
 spec fn is_up_to_date(scanner: Scanner, largest_frame: Int) -> Bool {
   waiting = scanner.found else return scanner.backlog() < 256
   waiting.frame_size <= largest_frame and scanner.backlog() < 24 * waiting.frame_size + 368
+}
+
+spec fn kept_bits(combiner: Combiner?) -> Int { combiner?.kept.size else 0 }
+
+spec fn rounds_of(outcome: Outcome) -> Int {
+  match outcome {
+    :decoded(decoded) => decoded.rounds
+    :lost(lost) => lost.rounds
+    :too_long => 0
+  }
 }
 
 data Step { receiver: Receiver, reports: List<Report> }

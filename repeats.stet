@@ -6,7 +6,7 @@ part of turbo
 // nothing is kept, and no packet's body is.
 type Combiner { kept: List<SoftBit> = [] }
 
-// Gives a second try to the packet that the scanner has found, which was lost when tried `alone`.
+// Gives a second try to a packet that was lost when it was tried `alone`.
 //
 // The scanner isn't told of a frame that this recovers. It would take some lead-ins for that
 // frame's own bits, and so could hide a packet that comes back without combining.
@@ -18,6 +18,34 @@ fn Combiner.retry(
   settings: Settings,
 ) -> Outcome {
   proved require alone.rounds <= settings.round_limit
+
+  spec heard = scatter.gather(body, 24 * found.frame_size + 112, found.is_inverted)
+
+  // A frame leaves nothing kept, and a loss leaves just what was heard of this packet.
+  claim result is not :too_long
+  claim @kept == if result is :decoded(_) { [] } else { heard }
+
+  // The two are tried together exactly when they have the same length.
+  claim Decoder.decode.calls.size == Int((old @kept).size == heard.size)
+  claim (old @kept).size == heard.size or result == :lost(alone)
+  claim before Decoder.new(frame_size, _) { frame_size == found.frame_size }
+  claim before Decoder.decode(used, given, limit) {
+    used == Decoder(found.frame_size, settings.seed)
+      and is_sum(given, old @kept, heard)
+      and limit == settings.round_limit - alone.rounds
+  }
+
+  claim every Decoder.decode(_, _, _) returned answer {
+    result is :decoded(decoded) and decoded.frame == answer.frame
+  }
+
+  claim every Decoder.decode(_, _, _) failed problem {
+    problem is Lost(answer) and result is :lost(lost) and lost.reason == answer.reason
+  }
+
+  claim (result is :decoded(_)) == (layout.passes_checksum returned true)
+  claim rounds_of(result) == alone.rounds + Decoder.run_round.calls.size
+  claim rounds_of(result) <= settings.round_limit
 
   latest = scatter.gather(body, 8 * coded_size(found.frame_size), found.is_inverted)
   var both = replace(edit @kept, latest)
@@ -38,4 +66,12 @@ fn Combiner.retry(
       WrongSize(_) => never
     }
   }
+}
+
+// The rest is only for the proofs.
+
+spec fn is_sum(sum: [SoftBit], one: [SoftBit], other: [SoftBit]) -> Bool {
+  sum.size == one.size
+    and sum.size == other.size
+    and every at in 0..sum.size { sum[at] == max(-128, min(Int(one[at]) + other[at], 127)) }
 }
