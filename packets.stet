@@ -120,9 +120,24 @@ fn collect_reports(
     (report.outcome is :too_long) == (report.frame_size > settings.largest_frame)
   }
 
+  // Combining changes only what becomes of lost packets, and never which ones are found.
+  claim collect_alone(old scanner, settings, has_ended) is some(alone)
+    and scanner == alone.scanner
+    and is_no_worse(result, alone.reports)
+    and (combiner is not none or result == alone.reports)
+
   var reports = List<Report>()
+  spec var as_alone: [Report] = []
   while scanner.found is some(found) {
     decreases scanner.backlog()
+    invariant is_no_worse(reports, as_alone), combiner is not none or reports == as_alone
+    invariant if collect_alone(scanner, settings, has_ended) is some(rest) {
+      collect_alone(old scanner, settings, has_ended) is some(whole)
+        and whole.scanner == rest.scanner
+        and whole.reports == as_alone + rest.reports
+    }
+
+    spec tried = try_alone(scanner, settings)
 
     outcome: Outcome = if found.frame_size > settings.largest_frame {
       :too_long
@@ -134,6 +149,7 @@ fn collect_reports(
 
     reports.push(Report { position: scanner.position, frame_size: found.frame_size, outcome })
     scanner.skip()
+    spec as_alone += if tried is some(step) { [step.report] } else { [] }
   }
 
   reports

@@ -2,7 +2,9 @@
 
 import ./codec/layout { heard_block, is_bit_set, is_noiseless, packed_byte }
 import ./codec/scatter { gather, is_body_of }
-import ./turbo { Decoded, Decoder, Encoder, Lost, Receiver, SoftBit, WrongSize }
+import ./turbo {
+  Decoded, Decoder, Encoder, FrameSize, Lost, Receiver, SoftBit, WrongSize, is_no_worse,
+}
 
 // A noiseless frame returns exactly, whatever its length, the signal's strength, the round limit
 // and the frames that the decoder has had before.
@@ -85,4 +87,42 @@ pub proof fn body_returns(coded: [u8], body: [u8], heard: [SoftBit], is_inverted
   }
 
   claim is_noiseless(gather(heard, heard.size, is_inverted), coded)
+}
+
+// Combining takes nothing away. Two receivers that differ only in that option start in step, and
+// stay so through each piece and each end of a stream. All along, they report the same packets in
+// the same calls, and the same outcomes for all that aren't lost without it.
+pub fn receivers_start_in_step(
+  seed: u32,
+  largest_frame: FrameSize,
+  round_limit: Size,
+) -> ProofOnly<Bool> {
+  claim result
+
+  combining = Receiver(seed, largest_frame, round_limit, combine_repeats: true)
+  plain = Receiver(seed, largest_frame, round_limit)
+  proof_only(combining.is_in_step_with(plain))
+}
+
+pub fn listening_is_no_worse(
+  edit combining: Receiver,
+  edit plain: Receiver,
+  soft: [SoftBit],
+) -> ProofOnly<Bool> {
+  claim result
+
+  spec was_in_step = combining.is_in_step_with(plain)
+  proof turbo.stays_in_step(combining, plain, soft)
+  combined = combining.listen(soft)
+  alone = plain.listen(soft)
+  proof_only(not was_in_step or (is_no_worse(combined, alone) and combining.is_in_step_with(plain)))
+}
+
+pub fn ending_is_no_worse(edit combining: Receiver, edit plain: Receiver) -> ProofOnly<Bool> {
+  claim result
+
+  spec was_in_step = combining.is_in_step_with(plain)
+  combined = combining.end_stream()
+  alone = plain.end_stream()
+  proof_only(not was_in_step or (is_no_worse(combined, alone) and combining.is_in_step_with(plain)))
 }

@@ -75,3 +75,62 @@ spec fn is_sum(sum: [SoftBit], one: [SoftBit], other: [SoftBit]) -> Bool {
     and sum.size == other.size
     and every at in 0..sum.size { sum[at] == max(-128, min(Int(one[at]) + other[at], 127)) }
 }
+
+// The same reports in the same order, except that a lost packet may have another outcome.
+internal spec fn is_no_worse(combined: [Report], alone: [Report]) -> Bool {
+  combined.size == alone.size and every at, report in alone {
+    combined[at].position == report.position
+      and combined[at].frame_size == report.frame_size
+      and (combined[at].outcome == report.outcome or report.outcome is :lost(_))
+  }
+}
+
+// Whether this receiver is in just the state of the other, which doesn't combine repeats.
+internal spec fn Receiver.is_in_step_with(self, plain: Receiver) -> Bool {
+  plain.combiner is none and @settings == plain.settings and @scanner == plain.scanner
+}
+
+data Tried { scanner: Scanner, report: Report }
+
+// What becomes of the packet that a scanner has found, if it isn't combined with another.
+fn try_alone(take scanner: Scanner, settings: Settings) -> Tried? {
+  found = try scanner.found
+  outcome: Outcome = if found.frame_size > settings.largest_frame {
+    :too_long
+  } else {
+    decode_packet(edit scanner, found, settings)
+  }
+
+  report = Report { position: scanner.position, frame_size: found.frame_size, outcome }
+  scanner.skip()
+  Tried { scanner, report }
+}
+
+spec data Collected { scanner: Scanner, reports: List<Report> }
+
+// What becomes of all the packets that are ready, if each is tried alone.
+spec fn collect_alone(scanner: Scanner, settings: Settings, has_ended: Bool) -> Collected? {
+  decreases scanner.backlog()
+
+  found = scanner.found else return Collected { scanner, reports: [] }
+  is_waiting = found.frame_size <= settings.largest_frame
+    and not has_ended
+    and scanner.backlog() < 24 * found.frame_size + 368
+  if is_waiting { return Collected { scanner, reports: [] } }
+
+  first = try try_alone(scanner, settings)
+  rest = try collect_alone(first.scanner, settings, has_ended)
+  Collected { scanner: rest.scanner, reports: [first.report] + rest.reports }
+}
+
+internal proof fn stays_in_step(combining: Receiver, plain: Receiver, soft: [SoftBit]) {
+  decreases soft.size
+  claim if combining.is_in_step_with(plain)
+      and bit_by_bit(combining, soft) is some(combined)
+      and bit_by_bit(plain, soft) is some(alone) {
+    combined.receiver.is_in_step_with(alone.receiver)
+      and is_no_worse(combined.reports, alone.reports)
+  }
+
+  if soft.size > 0 { stays_in_step(combining, plain, soft[..soft.size - 1]) }
+}
