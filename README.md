@@ -52,7 +52,7 @@ fn show(report: turbo.Report) {
 | Call | What it does |
 |-|-|
 | `encoder.encode_packet(frame)` | Returns `packet_size(size)` bytes to send, which is `3 * size + 46`. The first 32 (`lead_in_size`) are the lead-in. |
-| `Receiver(seed, largest_frame, round_limit: 16)` | Makes a receiver for frames of 0 to `largest_frame` bytes, which is at most 8,188. |
+| `Receiver(seed, largest_frame, round_limit: 16, combine_repeats: false)` | Makes a receiver for frames of 0 to `largest_frame` bytes, which is at most 8,188. |
 | `receiver.listen(soft)` | Takes the next piece of the stream, of any size, and returns the `Report`s that are ready. |
 | `receiver.end_stream()` | Reports all that's waiting. An unfinished packet is tried with its missing bits unheard, if the stream reached the end of its lead-in. The receiver is then as new. |
 
@@ -61,6 +61,43 @@ Packets may start at any bit, and may arrive with every sign inverted. Reports c
 that the packets began, each no later than the piece with its last bit, unless it has to wait for an
 earlier packet's announced length to run out. A packet that's lost, too long or cut short doesn't
 hide one that begins inside it.
+
+### Combining repeats
+
+With `combine_repeats: true`, a repeat makes use of the copy that was lost. The sender does nothing
+different.
+
+```stet
+import radio/turbo
+
+fn main() {
+  frame = "CQ de N0CALL"
+  seed: u32 = 73
+  packet = turbo.Encoder(frame.size, seed).encode_packet(frame)
+
+  // The packet is sent twice, and each copy loses too much of its body to a fade.
+  var first = turbo.soft_bits(packet), second = turbo.soft_bits(packet)
+  first[376..].fill(0)
+  second[256..536].fill(0)
+
+  var receiver = turbo.Receiver(seed, largest_frame: 256, combine_repeats: true)
+  for report in receiver.listen(first + second) {
+    if report.outcome is :decoded(decoded) {
+      Console.print("{decoded.frame.utf8_lossy()}, at bit {report.position}")
+    }
+  }
+}
+```
+
+- The receiver keeps what it heard of its latest lost packet, and of that one alone. That packet is
+  reported as lost, and doesn't wait for a repeat.
+- If a later one of the same length can't be recovered by itself, the two are tried together. Either
+  may be inverted or cut short. If that gives a frame, the later report has it, and nothing is kept.
+- Any other packet that's lost takes the kept one's place, whatever its length. One that's recovered
+  by itself, or is too long, doesn't. Ending the stream drops the kept one, after the waiting
+  packets have been tried.
+- A packet's two tries share the round limit, and its report counts the rounds of both. So a limit
+  of 32 recovers a few more frames than 16, and a limit of 4 leaves no rounds for the second try.
 
 ### Bare frames
 
@@ -196,9 +233,9 @@ bits. That sets these limits, which bench/lead_ins.stet measures:
   as lost or too long. Unless it's too long, later reports wait for its announced length to run
   out, so a smaller `largest_frame` makes that wait rarer and shorter.
 
-A frame can be chosen so that its body spells out a lead-in. If that frame is recovered, the
-receiver encodes it again, and ignores what its bits explain. If it's lost or too long, the
-lookalike is reported too.
+A frame can be chosen so that its body spells out a lead-in. If that frame is recovered by itself,
+the receiver encodes it again, and ignores what its bits explain. If it's lost, too long or only
+recovered by combining, the lookalike is reported too.
 
 Times on the same core (bench/receiver_speed.stet). Listening to noise takes 34 ns a bit. Memory is
 for a receiver whose largest frame is that size.
@@ -213,6 +250,30 @@ The peak is about 145 bytes for each byte of the largest frame, plus 14 KB, apar
 that a call returns. It's added up from the buffers' sizes, and was measured at 8,188 bytes. Each
 lead-in that's accepted costs a decoding, so a jammer who sends them back to back slows the largest
 receiver to about 40,000 bits a second, and one who overlaps them slows it further.
+
+### Repeats
+
+Frames that come back, of 2,000 that have 256 bytes and are each sent twice running, in white noise
+(bench/repeats.stet). At -5.5 dB, combining takes that from none to 92%.
+
+| Path | Without combining | With it | With it, and a round limit of 32 |
+|-|-|-|-|
+| -4.5 dB | 1,834 | 1,947 | 2,000 |
+| -5 dB | 49 | 1,853 | 1,962 |
+| -5.5 dB | 0 | 1,836 | 1,863 |
+| -6 dB | 0 | 1,605 | 1,643 |
+
+- **Each copy's lead-in has to be read by itself,** which accounts for most of the losses at -5.5 dB
+  and below.
+- **The extra memory** is one body: 24 bytes for each byte of the kept packet's frame, plus 112.
+  That's 6.3 KB at 256 bytes, and 197 KB at 8,188, where the peak was measured to rise by about
+  0.2 MB.
+- **The extra time** is a second decoding for a lost packet of the kept one's length. That can halve
+  the speed in a flood of lead-ins.
+- **All that's heard in a packet's announced length counts as its body,** so noise or another packet
+  that follows a cut copy makes it less useful than silence would.
+- **Only the lengths are matched.** If the kept packet was nearly good enough, a much fainter one
+  with a different frame could tip it over. The later report would then have the earlier frame.
 
 ## What's proved
 
@@ -248,13 +309,28 @@ Of packets:
 - How the stream is cut into pieces never changes the reports.
 - A receiver never panics or hangs, whatever it hears. Its buffer never grows, and it never makes a
   decoder for a frame that's longer than it accepts. Just those frames are reported as too long.
-- Any other outcome is what a new decoder, with the receiver's seed and round limit, says of the
-  body. So the rules above on the checksum, rounds and stalling hold for each packet.
+- Without combining, any other outcome is what a new decoder, with the receiver's seed and round
+  limit, says of the body. So the rules above on the checksum, rounds and stalling hold for each
+  packet.
 - After each piece, all that a receiver holds back is less than a lead-in, or less than the
   announced length of one packet that it accepts.
 - Ending the stream leaves the receiver as new.
 
 That the right packets are found is only tested.
+
+Of combining repeats:
+
+- It changes only what becomes of lost packets. With it or without, the same packets are reported,
+  by the same calls, and one that comes back without it has the same report with it.
+- A packet gets a second try exactly when it's lost by itself and the kept one has its length. That
+  try is a new decoder's, on the sum of the two bodies, each the right way up.
+- A frame from that try leaves nothing kept, and a loss leaves just the later body. A packet that's
+  recovered by itself leaves the kept one alone. What's kept is never larger than the body of the
+  largest frame.
+- A frame is reported only if it passed the checksum. A packet's tries together never run past the
+  round limit, and its report has the number of rounds that they ran.
+
+That two copies are enough to give a frame is only tested.
 
 ## What's only tested
 
@@ -281,6 +357,9 @@ That the right packets are found is only tested.
   another, on generated streams of whole, cut, weak and overlong packets.
 - That at most 1% of packets are missed or lost on each path above (test/packet_losses.sh), and that
   noise, silence and a stuck carrier give no frames.
+- That combining brings back at least four in five frames at -5.5 dB (test/repeats.sh), and that a
+  packet that's too long leaves the kept one alone. Whole streams of damaged copies are compared
+  with a plain version of the rules.
 - That a packet matches samples from a separate program that follows the format above.
 - That the package can be added to a new program, where the examples above run (test/add.sh).
 

@@ -25,4 +25,5 @@ check_example() {
 }
 
 check_example 1 "12 bytes at bit 5: CQ de N0CALL, in round 1"
-check_example 2 "CQ de N0CALL, in round 1"
+check_example 2 "CQ de N0CALL, at bit 656"
+check_example 3 "CQ de N0CALL, in round 1"
