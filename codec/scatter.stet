@@ -94,7 +94,8 @@ pub proof fn no_place_is_shared(earlier: Int, later: Int, bits: BodyBits) {
 // Euclid's lemma, as far as it's needed: if a and b have no common factor, a fraction
 // `above / below` that makes whole numbers of both is at least 1.
 proof fn euclid(a: Int, b: Int, part_of_a: Int, part_of_b: Int, above: Int, below: Int) {
-  require a >= 0, b >= 0, above > 0, below > 0
+  // The `every` covers just 64 bits, and has to reach a and b themselves.
+  require 0 <= a <= Int.max_value(), 0 <= b <= Int.max_value(), above > 0, below > 0
   require every factor: Int { factor <= 1 or a % factor != 0 or b % factor != 0 }
   require above * a == part_of_a * below, above * b == part_of_b * below
   decreases a + b
