@@ -96,8 +96,10 @@ fn main() {
 - Any other packet that's lost takes the kept one's place, whatever its length. One that's recovered
   by itself, or is too long, doesn't. Ending the stream drops the kept one, after the waiting
   packets have been tried.
-- A packet's two tries share the round limit, and its report counts the rounds of both. So a limit
-  of 32 recovers a few more frames than 16, and a limit of 4 leaves no rounds for the second try.
+- A packet's two tries share the round limit, and its report counts the rounds of both. So use a
+  limit of 32 or more, above all for long frames. Of 100 frames of 8,188 bytes sent twice at
+  -4.7 dB, 27 come back with a limit of 16, and 92 with 32. With 8, most second tries have too few
+  rounds, and with 4 they have none.
 
 ### Bare frames
 
@@ -272,8 +274,9 @@ Frames that come back, of 2,000 that have 256 bytes and are each sent twice runn
   the speed in a flood of lead-ins.
 - **All that's heard in a packet's announced length counts as its body,** so noise or another packet
   that follows a cut copy makes it less useful than silence would.
-- **Only the lengths are matched.** If the kept packet was nearly good enough, a much fainter one
-  with a different frame could tip it over. The later report would then have the earlier frame.
+- **Only the lengths are matched.** If the kept packet was nearly good enough, one with a different
+  frame can tip it over, and the later report then has the earlier frame. For two 15-byte frames
+  that differ in their last byte, at -5.5 dB, that's about one pair in 400.
 
 ## What's proved
 
@@ -299,38 +302,43 @@ Frames that come back, of 2,000 that have 256 bytes and are each sent twice runn
   prefers a wrong state.
 - Encoding and decoding never panic or hang, whatever is received, and a round allocates no memory.
 
-The two proofs about windows stop at one window. What it's given is proved to be within bounds, but
-not to be the right part of the frame.
+A window is a stretch of up to 32 bits that's decoded at once. The two proofs about windows stop at
+one window. What it's given is proved to be within bounds, but not to be the right part of the
+frame.
 
 Of packets:
 
 - A body has each bit of the bare frame exactly once. Putting a noiseless one back in order gives
   a noiseless bare frame, whether or not it's inverted.
 - How the stream is cut into pieces never changes the reports.
-- A receiver never panics or hangs, whatever it hears. Its buffer never grows, and it never makes a
-  decoder for a frame that's longer than it accepts. Just those frames are reported as too long.
-- Without combining, any other outcome is what a new decoder, with the receiver's seed and round
-  limit, says of the body. So the rules above on the checksum, rounds and stalling hold for each
-  packet.
+- A receiver never panics or hangs, whatever it hears, and its buffer never grows.
+- A packet is reported as too long exactly when its frame is longer than the receiver accepts, and
+  no decoder is made for it.
+- Without combining, every other packet gets the answer of a new decoder, with the receiver's seed
+  and round limit. So the rules above on the checksum, rounds and stalling hold for each packet.
 - After each piece, all that a receiver holds back is less than a lead-in, or less than the
   announced length of one packet that it accepts.
 - Ending the stream leaves the receiver as new.
 
-That the right packets are found is only tested.
+Finding the right packets, and taking the right bits of the stream for each body, is only tested.
 
 Of combining repeats:
 
 - It changes only what becomes of lost packets. With it or without, the same packets are reported,
   by the same calls, and one that comes back without it has the same report with it.
-- A packet gets a second try exactly when it's lost by itself and the kept one has its length. That
-  try is a new decoder's, on the sum of the two bodies, each the right way up.
-- A frame from that try leaves nothing kept, and a loss leaves just the later body. A packet that's
-  recovered by itself leaves the kept one alone. What's kept is never larger than the body of the
-  largest frame.
-- A frame is reported only if it passed the checksum. A packet's tries together never run past the
-  round limit, and its report has the number of rounds that they ran.
+- What's kept is never larger than the body of the largest frame.
 
-That two copies are enough to give a frame is only tested.
+These rules of combining are proved only for the step that handles one packet:
+
+- A packet gets a second try exactly when it's lost by itself and the kept one has its length. For
+  that try, a new decoder is given the sum of the two bodies, each the right way up.
+- If the second try gives a frame, nothing is kept. A packet that stays lost takes the kept one's
+  place, and one that's recovered by itself leaves the kept one alone.
+- A packet gives a frame only if that passed the checksum. Its two tries together never run past the
+  round limit, and their rounds are counted truly.
+
+It's only tested that a receiver takes that step for each packet, reports its answer unchanged and
+holds on to the kept packet in between, and that two copies are enough to give a frame.
 
 ## What's only tested
 
