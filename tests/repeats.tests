@@ -1,8 +1,9 @@
 // A receiver that combines repeats.
 
 import random
-import turbo { Decoded, Lost, Receiver, Report, SoftBit }
+import turbo { Decoded, Encoder, Lost, Receiver, Report, SoftBit }
 
+import ../demo/channel
 import ./air { all_reports, call, intact, loses, packet, recovers, seed, silence }
 import ./forging { frame_that_sends }
 
@@ -31,6 +32,10 @@ fn heard_as(soft: [SoftBit], one: SoftBit, zero: SoftBit) -> List<SoftBit> {
   soft.map(bit => if bit > 0 { one } else if bit < 0 { zero } else { 0 })
 }
 
+fn weak(frame: [u8], snr_db: F64, edit rng: random.Rng) -> List<SoftBit> {
+  channel.transmit(Encoder(frame.size, seed).encode_packet(frame), snr_db, edit rng)
+}
+
 fn combining() -> Receiver { Receiver(seed, 8188, round_limit: 32, combine_repeats: true) }
 
 // The reports that are ready by the stream's last bit. There can't be any others.
@@ -56,6 +61,7 @@ test "either copy may be inverted, loud or faint" {
   stream = each(
     heard_as(front(f), -128, 127) + back(f),
     heard_as(front(f), 1, -1) + heard_as(back(f), -1, 1),
+    heard_as(front(f), 127, -127) + heard_as(back(f), -1, 1),
   )
   expect reports_of(stream) is [first, second]
     and loses(first, 0, 256)
@@ -102,6 +108,43 @@ test "nothing is kept once two copies have given a frame" {
     and loses(first, 0, 256)
     and recovers(second, 6512, f)
     and loses(third, 13_024, 256)
+}
+
+test "nor once the kept packet's frame has come back by itself" {
+  expect reports_of(front(f) + packet(f) + back(f)) is [first, second, third]
+    and loses(first, 0, 256)
+    and second == intact(6512, f)
+    and loses(third, 13_024, 256)
+}
+
+test "an old command doesn't come back after a newer one" {
+  var rng = random.new(509)
+  on = weak("RELAY 1", -5.0, edit rng)
+  off = weak("RELAY 0", -5.0, edit rng)
+  expect reports_of(on + packet("RELAY 1") + packet("RELAY 0") + off) is [a, b, c, d]
+    and loses(a, 0, 7)
+    and b == intact(536, "RELAY 1")
+    and c == intact(1072, "RELAY 0")
+    and loses(d, 1608, 7)
+
+  expect reports_of(on + packet("RELAY 0") + off) is [first, second, third]
+    and loses(first, 0, 7)
+    and second == intact(536, "RELAY 0")
+    and loses(third, 1072, 7)
+    and third.outcome == :lost(Lost { reason: :stalled, rounds: 12 })
+}
+
+test "a packet that only helps the kept one's frame along is lost, and is kept for its own repeat" {
+  var rng = random.new(254)
+  one = weak("CQ de N0CALL #1", -5.5, edit rng)
+  two = weak("CQ de N0CALL #2", -5.5, edit rng)
+  again = weak("CQ de N0CALL #2", -5.5, edit rng)
+  expect reports_of(again) is [alone] and loses(alone, 0, 15)
+  expect reports_of(one + two + again) is [first, second, third]
+    and loses(first, 0, 15)
+    and loses(second, 728, 15)
+    and second.outcome == :lost(Lost { reason: :stalled, rounds: 16 })
+    and recovers(third, 1456, "CQ de N0CALL #2")
 }
 
 test "a lost packet of another length takes the kept one's place" {
