@@ -1,7 +1,7 @@
 // The rules for combining repeats, on generated streams of damaged copies of a few frames.
 
 import random
-import turbo { Decoded, Lost, Outcome, Receiver, Report, SoftBit }
+import turbo { Decoded, Encoder, Lost, Outcome, Receiver, Report, SoftBit }
 
 import ./air { packet, plain_body, plain_decode, seed, silence }
 
@@ -45,6 +45,19 @@ fn random_stream(edit rng: random.Rng) -> Stream {
   stream
 }
 
+// README.md's rule, done plainly.
+fn plain_bears_out(body: [SoftBit], frame: [u8]) -> Bool {
+  parity_bits = 8 * frame.size + 40
+  var agreeing = [0, 0, 0], disagreeing = [0, 0, 0]
+  for at, sent in turbo.soft_bits(Encoder(frame.size, seed).encode(frame)) {
+    part = if at < parity_bits { 0 } else if at < body.size - parity_bits { 1 } else { 2 }
+    heard = Int(body[at]) * sent.sign()
+    if heard > 0 { agreeing[part] += heard } else { disagreeing[part] -= heard }
+  }
+
+  agreeing.sum() > 0 and [0, 1, 2].all(part => agreeing[part] >= 2 * disagreeing[part])
+}
+
 // NOTES.md's rule 20, done plainly.
 fn plain_reports(stream: Stream, round_limit: Size) -> List<Report> {
   var reports = List<Report>(), kept: List<SoftBit>? = none
@@ -56,10 +69,15 @@ fn plain_reports(stream: Stream, round_limit: Size) -> List<Report> {
       plain_decode(body, frame_size, round_limit)
     }
 
-    if outcome is :lost(alone) {
+    if outcome is :decoded(alone) and kept is some(earlier) and earlier.size == body.size {
+      if plain_bears_out(earlier, alone.frame) { kept = none }
+    } else if outcome is :lost(alone) {
       if kept is some(earlier) and earlier.size == body.size {
         sum = List.filled_by(body.size, at => i8((Int(earlier[at]) + body[at]).clamp(-128, 127)))
         outcome = match plain_decode(sum, frame_size, round_limit - alone.rounds) {
+          :decoded(both) if not plain_bears_out(body, both.frame) => {
+            :lost(Lost { ..alone, rounds: alone.rounds + both.rounds })
+          }
           :decoded(both) => :decoded(Decoded { ..both, rounds: alone.rounds + both.rounds })
           :lost(both) => :lost(Lost { ..both, rounds: alone.rounds + both.rounds })
           :too_long => panic("a decoder never says that")
@@ -85,6 +103,56 @@ test "a receiver follows the plain rule, in one stream after another" (rng_seed:
     for piece in stream.soft.chunks(1 + rng.below(2000)) { reports += receiver.listen(piece) }
     expect reports + receiver.end_stream() == plain_reports(stream, round_limit)
   }
+}
+
+// A noiseless packet that's cut just too short to be recovered by itself.
+fn nearly_enough(frame: [u8]) -> List<SoftBit> {
+  var soft = packet(frame), cut = 256 + (soft.size - 256) / 2
+  soft[cut..].fill(0)
+  while plain_decode(plain_body(soft, frame.size), frame.size, 32) is :decoded(_) {
+    cut -= 4
+    soft[cut..].fill(0)
+  }
+
+  soft
+}
+
+// A copy that's nearly enough, and then two faint ones of a frame that may differ in its last byte.
+// They have wrong bits, so that they fall on both sides of the rule for bearing a frame out.
+fn tipping_stream(edit rng: random.Rng) -> Stream {
+  var frame = rng.bytes(rng.between(1, largest))
+  var stream = Stream { soft: nearly_enough(frame), lead_ins: [(0, frame.size)] }
+  frame[frame.size - 1] ^= u8(rng.below(2))
+  for _ in 0..2 {
+    percent_wrong = rng.between(15, 35)
+    stream.lead_ins.push((stream.soft.size, frame.size))
+    for at, bit in packet(frame) {
+      stream.soft.push(
+        if at >= 256 and rng.below(100) < percent_wrong { -bit / 8 } else { bit / 8 }
+      )
+    }
+  }
+
+  stream
+}
+
+test "it follows the plain rule when a faint packet tips the kept one over" (rng_seed: u32) {
+  var rng = random.new(rng_seed)
+  round_limit = rng.between(8, 32)
+  var receiver = Receiver(seed, largest, round_limit, combine_repeats: true)
+  stream = tipping_stream(edit rng)
+  expect receiver.listen(stream.soft) == plain_reports(stream, round_limit)
+}
+
+test "once a frame has come back, its lost copy affects no later report" (rng_seed: u32) {
+  var rng = random.new(rng_seed)
+  lost = nearly_enough(frames[0])
+  rest = packet(frames[0]) + random_stream(edit rng).soft
+  var one = Receiver(seed, largest, 32, combine_repeats: true), other = copy one
+  expect one.listen(lost) is [Report { outcome: :lost(_), .. }]
+  expect other.listen(silence(lost.size)) == []
+  expect one.listen(rest) == other.listen(rest)
+  expect one.end_stream() == other.end_stream()
 }
 
 test "combining changes only what becomes of lost packets, and delays no report" (rng_seed: u32) {
