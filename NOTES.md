@@ -1,12 +1,7 @@
 # Notes
 
 ## Open questions about the spec
-- **Should a repeat's second try have a round limit of its own?** Rules 5 and 19 say that a packet
-  never runs past the limit, and the ticket on repeats doesn't lift that. So the two tries share it,
-  and a packet that uses it all up by itself has no rounds left for combining.
-- **Should a packet that's recovered by combining hide the lookalikes in its body?** That could also
-  hide a real packet that comes back with the option off, against rule 21. So it doesn't, and
-  they're reported just as they are with the option off.
+None.
 
 ## Rules that must always hold
 1. Two stations with the same frame length and seed get the same shuffle, and it never loses or
@@ -35,13 +30,14 @@
 17. A packet that's lost, too long or cut short doesn't hide one that begins inside its announced
     length, even if the cut one is recovered.
 18. Ending the stream reports every packet whose lead-in was heard, and leaves the receiver as new.
-19. Rules 4, 5 and 9 hold for each packet.
+19. Rules 4, 5 and 9 hold for each packet, and its two tries share the round limit.
 20. A receiver that I ask to combine repeats keeps what it heard of its latest lost packet, and of
     that one alone. A packet of the same length that can't be recovered by itself is tried together
-    with it. If that gives a frame, the later report has it, and nothing is kept. Otherwise the
-    later packet is lost, and is kept instead, whatever its length. A packet that's recovered by
-    itself or is too long leaves the kept one alone. Ending the stream drops it, after the waiting
-    packets have been tried.
+    with it. If that gives a frame that the later packet bears out, by README.md's rule, the later
+    report has it, and nothing is kept. Otherwise the later packet is lost, and is kept instead,
+    whatever its length. A packet that's recovered by itself drops the kept one just if that has its
+    length and bears its frame out. One that's too long leaves it alone. Ending the stream drops it,
+    after the waiting packets have been tried.
 21. A packet that I send, and that comes back without combining, comes back with it, with the same
     report.
 22. Unless I ask it to combine repeats, a receiver's reports and speed are unaffected by the option.
@@ -68,5 +64,7 @@
 - Two copies are combined by adding their soft bits, each the right way up. A sum stops at -128 or
   127.
 - A packet that's tried twice reports the rounds of both tries. If it's still lost, the reason is
-  the second try's. Each try is judged for stalling by itself.
+  the second try's, or the first's if the second gave a frame that wasn't borne out. Each try is
+  judged for stalling by itself.
+- A lookalike that's reported as lost takes the kept packet's place, like any other lost packet.
 - Positions are counted in 64 bits, and start again from 0 after 2^64 soft bits.

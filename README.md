@@ -92,14 +92,22 @@ fn main() {
 - The receiver keeps what it heard of its latest lost packet, and of that one alone. That packet is
   reported as lost, and doesn't wait for a repeat.
 - If a later one of the same length can't be recovered by itself, the two are tried together. Either
-  may be inverted or cut short. If that gives a frame, the later report has it, and nothing is kept.
-- Any other packet that's lost takes the kept one's place, whatever its length. One that's recovered
-  by itself, or is too long, doesn't. Ending the stream drops the kept one, after the waiting
-  packets have been tried.
+  may be inverted or cut short. If that gives a frame that the later packet bears out, the later
+  report has it, and nothing is kept. If it doesn't bear the frame out, it's lost, with its first
+  try's reason.
+- A packet that stays lost takes the kept one's place, whatever its length.
+- A packet that's recovered by itself drops the kept one if that has its length and bears its frame
+  out. Otherwise it leaves it alone, as one that's too long does. Ending the stream drops the kept
+  one, after the waiting packets have been tried.
 - A packet's two tries share the round limit, and its report counts the rounds of both. So use a
   limit of 32 or more, above all for long frames. Of 100 frames of 8,188 bytes sent twice at
   -4.7 dB, 27 come back with a limit of 16, and 92 with 32. With 8, most second tries have too few
   rounds, and with 4 they have none.
+
+**A packet bears a frame out** if some of its body was heard and, in each of the three parts that
+the frame would send, the soft bits that agree add up to at least twice the strength of those that
+disagree. The parts are the block and each parity with its tail. Unheard bits count for neither
+side. This makes wrong frames rarer, but doesn't rule them out: see [Repeats](#repeats).
 
 ### Bare frames
 
@@ -274,9 +282,33 @@ Frames that come back, of 2,000 that have 256 bytes and are each sent twice runn
   the speed in a flood of lead-ins.
 - **All that's heard in a packet's announced length counts as its body,** so noise or another packet
   that follows a cut copy makes it less useful than silence would.
-- **Only the lengths are matched.** If the kept packet was nearly good enough, one with a different
-  frame can tip it over, and the later report then has the earlier frame. For two 15-byte frames
-  that differ in their last byte, at -5.5 dB, that's about one pair in 400.
+
+**A wrong frame can still get through.** If the kept packet was nearly good enough, one with a
+similar frame can tip it over, and noise can make that one seem to bear the earlier frame out. Its
+report then has the earlier frame. Here's how often, in 200,000 draws of noise on two packets
+(bench/wrong_frames.stet, with more draws):
+
+| Earlier frame | Later frame | Path | Without the rule | With it |
+|-|-|-|-|-|
+| "RELAY 1" | "RELAY 0" | -5 dB | 440 | 27 |
+| "RELAY 1", which then comes back by itself | "RELAY 0" | -5 dB | 440 | 0 |
+| "CQ de N0CALL #1" | "CQ de N0CALL #2" | -5.5 dB | 817 | 0 |
+| 54 bytes | The same but for the last byte | -5 dB | 2,045 | 0 |
+
+The rule helps less if very little of the later packet was heard, or if the shuffle happens to leave
+the two frames' second parities alike.
+
+**The rule costs some true repeats of very short frames.** Of 10,000 frames that are each sent
+twice, these come back without it and with it:
+
+| Path | 0 bytes | 16 bytes | 256 bytes |
+|-|-|-|-|
+| -5.5 dB | 9,565 and 9,541 | 9,347 for both | 9,272 for both |
+| -3 dB, and a run of 30% of each body faded into noise | 8,779 and 8,651 | 8,180 for both | 9,185 for both |
+
+It costs more when a short, noisy repeat is also mostly unheard. With a tenth of its body heard at
+-5 dB, the rule refuses 15% of the frames that combining gives at 4 bytes, 3% at 16, and none at
+256. It takes the time of encoding the frame once more, and of one pass over the body.
 
 ## What's proved
 
@@ -327,13 +359,15 @@ Of combining repeats:
 - It changes only what becomes of lost packets. With it or without, the same packets are reported,
   by the same calls, and one that comes back without it has the same report with it.
 - What's kept is never larger than the body of the largest frame.
+- A body that wasn't heard bears no frame out. Any other that has no wrong bits bears out its own.
 
 These rules of combining are proved only for the step that handles one packet:
 
 - A packet gets a second try exactly when it's lost by itself and the kept one has its length. For
   that try, a new decoder is given the sum of the two bodies, each the right way up.
-- If the second try gives a frame, nothing is kept. A packet that stays lost takes the kept one's
-  place, and one that's recovered by itself leaves the kept one alone.
+- The second try's frame is reported exactly when the later packet bears it out, and then nothing is
+  kept. A packet that stays lost takes the kept one's place. One that's recovered by itself drops
+  the kept one exactly when that has its length and bears its frame out.
 - A packet gives a frame only if that passed the checksum. Its two tries together never run past the
   round limit, and their rounds are counted truly.
 
@@ -368,6 +402,8 @@ holds on to the kept packet in between, and that two copies are enough to give a
 - That combining brings back at least four in five frames at -5.5 dB (test/repeats.sh), and that a
   packet that's too long leaves the kept one alone. Whole streams of damaged copies are compared
   with a plain version of the rules.
+- That bearing a frame out takes two to one in each part, makes the wrong frames above at least five
+  times rarer, and costs at most 2% of the true repeats in the table (test/wrong_frames.sh).
 - That a packet matches samples from a separate program that follows the format above.
 - That the package can be added to a new program, where the examples above run (test/add.sh).
 

@@ -161,12 +161,23 @@ fn receive_packet(
   found: LeadIn,
   settings: Settings,
 ) -> Outcome {
-  // Only a packet that's lost by itself is tried again, or changes what's kept.
+  // Only a packet that's lost by itself is tried again.
   claim Combiner.retry.calls.size
-    == Int(old combiner is not none and decode_packet returned :lost(_))
-  claim Combiner.retry called or combiner == old combiner
-  claim every decode_packet returned outcome {
-    result == outcome or (outcome is :lost(_) and old combiner is not none)
+    == Int(old combiner is not none and decode_packet returned (:lost(_), _))
+  claim every decode_packet returned alone {
+    result == alone.0 or (alone.0 is :lost(_) and old combiner is not none)
+  }
+
+  // One that's recovered by itself drops the kept packet, if that bears its frame out.
+  claim (combiner is none) == (old combiner is none)
+  claim if Combiner.retry never called and old combiner is some(before) {
+    result is :decoded(decoded)
+      and combiner
+        == if is_borne_out(decoded.frame, before.kept, settings.seed) {
+          Combiner {}
+        } else {
+          before
+        }
   }
 
   claim before Combiner.retry(repeats, given, lead_in, alone, used) {
@@ -174,25 +185,30 @@ fn receive_packet(
       and given == (old scanner).body()
       and lead_in == found
       and used == settings
-      and decode_packet returned :lost(alone)
+      and decode_packet returned (:lost(alone), _)
   }
 
   claim every Combiner.retry(repeats) returned outcome { result == outcome and combiner == repeats }
 
   // However many tries it has, the rules on the checksum and the rounds hold for the whole packet.
-  claim (result is :decoded(_)) == (layout.passes_checksum returned true)
+  claim if result is :decoded(_) { layout.passes_checksum returned true }
   claim rounds_of(result) == Decoder.run_round.calls.size
   claim rounds_of(result) <= settings.round_limit
 
-  outcome = decode_packet(edit scanner, found, settings)
-  if outcome is :lost(alone) and edit combiner is some(repeats) {
-    return repeats.retry(scanner.body(), found, alone, settings)
+  (outcome, encoder) = decode_packet(edit scanner, found, settings)
+  if edit combiner is some(repeats) {
+    if outcome is :lost(alone) { return repeats.retry(scanner.body(), found, alone, settings) }
+    if outcome is :decoded(decoded) { repeats.drop_copy_of(decoded.frame, encoder) }
   }
 
   outcome
 }
 
-fn decode_packet(edit scanner: Scanner, found: LeadIn, settings: Settings) -> Outcome {
+// Also returns an encoder for the packet's length, since its shuffle has already been made.
+fn decode_packet(edit scanner: Scanner, found: LeadIn, settings: Settings) -> (Outcome, Encoder) {
+  claim result.1 == Encoder(found.frame_size, settings.seed)
+  claim if result.0 is :decoded(decoded) { decoded.frame.size == found.frame_size }
+
   // The outcome is that of one decoding of the body, so a decoder's rules hold for each packet.
   claim Decoder.decode.calls.size == 1
   claim before Decoder.decode(used, given, limit) {
@@ -202,28 +218,30 @@ fn decode_packet(edit scanner: Scanner, found: LeadIn, settings: Settings) -> Ou
       and limit == settings.round_limit
   }
 
-  claim every Decoder.decode(_, _, _) returned answer { result == :decoded(answer) }
+  claim every Decoder.decode(_, _, _) returned answer { result.0 == :decoded(answer) }
   claim every Decoder.decode(_, _, _) failed problem {
-    problem is Lost(answer) and result == :lost(answer)
+    problem is Lost(answer) and result.0 == :lost(answer)
   }
 
-  claim (result is :decoded(_)) == (layout.passes_checksum returned true)
+  claim (result.0 is :decoded(_)) == (layout.passes_checksum returned true)
   claim Decoder.run_round.calls.size <= settings.round_limit
-  claim rounds_of(result) == Decoder.run_round.calls.size
+  claim rounds_of(result.0) == Decoder.run_round.calls.size
 
   soft = scatter.gather(scanner.body(), 8 * coded_size(found.frame_size), found.is_inverted)
   var decoder = Decoder(found.frame_size, settings.seed)
-  {
-    decoded = decoder.decode(soft, settings.round_limit)
-    encoder = Encoder { frame_size: found.frame_size, interleaver: take decoder.interleaver }
-    scanner.recognize(encoder.encode_packet(decoded.frame))
-    :decoded(decoded)
-  } catch failure {
+  outcome = Outcome.decoded(decoder.decode(soft, settings.round_limit)) catch failure {
     match failure {
       Lost(lost) => :lost(lost)
       WrongSize(_) => never
     }
   }
+
+  encoder = decoder.into_encoder()
+  if outcome is :decoded(decoded) {
+    scanner.recognize(encoder.encode_packet(decoded.frame) catch _ { never })
+  }
+
+  (outcome, encoder)
 }
 
 // The rest is only for the proofs.

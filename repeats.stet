@@ -35,15 +35,20 @@ fn Combiner.retry(
       and limit == settings.round_limit - alone.rounds
   }
 
+  // Their frame is reported exactly when this packet bears it out.
   claim every Decoder.decode(_, _, _) returned answer {
-    result is :decoded(decoded) and decoded.frame == answer.frame
+    if is_borne_out(answer.frame, heard, settings.seed) {
+      result is :decoded(decoded) and decoded.frame == answer.frame
+    } else {
+      result is :lost(lost) and lost.reason == alone.reason
+    }
   }
 
   claim every Decoder.decode(_, _, _) failed problem {
     problem is Lost(answer) and result is :lost(lost) and lost.reason == answer.reason
   }
 
-  claim (result is :decoded(_)) == (layout.passes_checksum returned true)
+  claim if result is :decoded(_) { layout.passes_checksum returned true }
   claim rounds_of(result) == alone.rounds + Decoder.run_round.calls.size
   claim rounds_of(result) <= settings.round_limit
 
@@ -58,8 +63,16 @@ fn Combiner.retry(
   var decoder = Decoder(found.frame_size, settings.seed)
   {
     decoded = decoder.decode(both, settings.round_limit - alone.rounds)
+    rounds = alone.rounds + decoded.rounds
+
+    // An earlier packet that was nearly enough can be tipped over by one with a different frame. So
+    // this packet, which is now the kept one, has to bear the frame out.
+    if not bears_out(@kept, decoder.into_encoder().encode(decoded.frame)) {
+      return :lost(Lost { ..alone, rounds })
+    }
+
     @kept = []
-    :decoded(Decoded { ..decoded, rounds: alone.rounds + decoded.rounds })
+    :decoded(Decoded { ..decoded, rounds })
   } catch failure {
     match failure {
       Lost(lost) => :lost(Lost { ..lost, rounds: alone.rounds + lost.rounds })
@@ -68,7 +81,22 @@ fn Combiner.retry(
   }
 }
 
+// Once a frame has come back by itself, a kept copy of it could only bring it back again.
+fn Combiner.drop_copy_of(edit self, frame: [u8], encoder: Encoder) {
+  proved require frame.size == encoder.frame_size
+
+  if @kept.size != 8 * coded_size(encoder.frame_size) { return }
+  coded = encoder.encode(frame) catch _ { never }
+  if bears_out(@kept, coded) { @kept = [] }
+}
+
 // The rest is only for the proofs.
+
+spec fn is_borne_out(frame: [u8], heard: [SoftBit], seed: u32) -> Bool {
+  frame.size <= max_frame_size
+    and heard.size == 24 * frame.size + 112
+    and bears_out(heard, Encoder(frame.size, seed).encode(frame) catch _ { return false })
+}
 
 spec fn is_sum(sum: [SoftBit], one: [SoftBit], other: [SoftBit]) -> Bool {
   sum.size == one.size
@@ -98,7 +126,7 @@ fn try_alone(take scanner: Scanner, settings: Settings) -> Tried? {
   outcome: Outcome = if found.frame_size > settings.largest_frame {
     :too_long
   } else {
-    decode_packet(edit scanner, found, settings)
+    decode_packet(edit scanner, found, settings).0
   }
 
   report = Report { position: scanner.position, frame_size: found.frame_size, outcome }

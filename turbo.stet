@@ -14,6 +14,7 @@ import ./codec/lead_in { LeadIn, write_lead_in }
 import ./codec/progress { Confidence, Progress, is_stalled, total_confidence }
 import ./codec/scanner { Scanner, packet_bits }
 import ./codec/scatter
+import ./codec/support { bears_out }
 import ./codec/trellis
 import ./codec/window { Belief, Window, are_in_range, decision }
 
@@ -146,6 +147,11 @@ fn blank_decoder(frame_size: FrameSize, take interleaver: Interleaver) -> Decode
     window: Window(),
     beliefs: List.filled(bits, i16(0)),
   }
+}
+
+// Reuses the shuffle, which is most of the cost of making an encoder.
+fn Decoder.into_encoder(take self) -> Encoder {
+  Encoder { frame_size: @frame_size, interleaver: take @interleaver }
 }
 
 // Recovers a frame from a soft bit for each bit that was sent, in the order they were sent.
