@@ -1,5 +1,6 @@
 // Measures how many frames come back when each is sent twice running, and fails if combining
-// recovers fewer than four in five at -5.5 dB. test/repeats.sh runs it.
+// recovers fewer than four in five at -5.5 dB, or too few long ones at the default round limit.
+// test/repeats.sh runs it.
 
 import random
 import turbo { Encoder, Receiver, Report }
@@ -11,6 +12,8 @@ const seed = 73
 const size = 256
 
 fn main() {
+  check_long_repeats()
+
   Console.print("Es/N0 dB | round limit | come back alone | with combining, of {count} frames")
   for snr_db in [-4.5, -5.0, -5.5, -6.0] {
     for round_limit in [turbo.default_round_limit, 32] {
@@ -18,6 +21,27 @@ fn main() {
       if snr_db == -5.5 and 5 * recovered < 4 * count { panic("that's fewer than four in five") }
     }
   }
+}
+
+// On this path a long packet nearly passes by itself, so its first try takes many rounds.
+fn check_long_repeats() {
+  encoder = Encoder(2000, seed)
+  var stream = List<turbo.SoftBit>(), sent = Map<u64, List<u8>>(), rng = random.new(1)
+  for _ in 0..100 {
+    frame = rng.bytes(2000)
+    for _ in 0..2 {
+      sent[u64(stream.size)] = frame
+      stream += channel.transmit(encoder.encode_packet(frame), -4.7, edit rng)
+    }
+  }
+
+  var by_default = Receiver(seed, turbo.max_frame_size, combine_repeats: true)
+  var given_32 = Receiver(seed, turbo.max_frame_size, 32, combine_repeats: true)
+  reports = by_default.listen(stream)
+  recovered = count_frames(reports, sent)
+  Console.print("{recovered} of 100 frames of 2,000 bytes come back at -4.7 dB")
+  if recovered < 85 { panic("that's fewer than 85") }
+  if reports != given_32.listen(stream) { panic("those aren't the reports for a limit of 32") }
 }
 
 // The packets are all in one stream, with noise between them, and half of them are inverted.
