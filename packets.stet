@@ -253,6 +253,8 @@ spec fn is_up_to_date(scanner: Scanner, largest_frame: Int) -> Bool {
   waiting.frame_size <= largest_frame and scanner.backlog() < 24 * waiting.frame_size + 368
 }
 
+internal spec fn Receiver.round_limit(self) -> Int { @settings.round_limit }
+
 spec fn kept_bits(combiner: Combiner?) -> Int { combiner?.kept.size else 0 }
 
 spec fn rounds_of(outcome: Outcome) -> Int {

@@ -89,6 +89,23 @@ pub proof fn body_returns(coded: [u8], body: [u8], heard: [SoftBit], is_inverted
   claim is_noiseless(gather(heard, heard.size, is_inverted), coded)
 }
 
+// A round limit that's given is kept exactly. Otherwise it's 16, or 32 with combining.
+pub fn round_limit_is_as_asked(
+  seed: u32,
+  largest_frame: FrameSize,
+  round_limit: Size,
+  combine_repeats: Bool,
+) -> ProofOnly<Bool> {
+  claim result
+
+  given = Receiver(seed, largest_frame, round_limit, combine_repeats)
+  by_default = Receiver(seed, largest_frame, combine_repeats: combine_repeats)
+  proof_only(
+    given.round_limit() == round_limit
+      and by_default.round_limit() == if combine_repeats { 32 } else { 16 },
+  )
+}
+
 // Combining takes nothing away. Two receivers that differ only in that option start in step, and
 // stay so through each piece and each end of a stream. All along, they report the same packets in
 // the same calls, and the same outcomes for all that aren't lost without it.
