@@ -38,8 +38,8 @@ None.
     whatever its length. A packet that's recovered by itself drops the kept one just if that has its
     length and bears its frame out. One that's too long leaves it alone. Ending the stream drops it,
     after the waiting packets have been tried.
-21. A packet that I send, and that comes back without combining, comes back with it, with the same
-    report.
+21. At the same round limit, a packet that comes back without combining comes back with it, with the
+    same report.
 22. Unless I ask it to combine repeats, a receiver's reports and speed are unaffected by the option.
 
 ## Other rules

@@ -52,7 +52,7 @@ fn show(report: turbo.Report) {
 | Call | What it does |
 |-|-|
 | `encoder.encode_packet(frame)` | Returns `packet_size(size)` bytes to send, which is `3 * size + 46`. The first 32 (`lead_in_size`) are the lead-in. |
-| `Receiver(seed, largest_frame, round_limit: 16, combine_repeats: false)` | Makes a receiver for frames of 0 to `largest_frame` bytes, which is at most 8,188. |
+| `Receiver(seed, largest_frame, round_limit: none, combine_repeats: false)` | Makes a receiver for frames of 0 to `largest_frame` bytes, which is at most 8,188. If you give no round limit, it's 16, or 32 with combining. |
 | `receiver.listen(soft)` | Takes the next piece of the stream, of any size, and returns the `Report`s that are ready. |
 | `receiver.end_stream()` | Reports all that's waiting. An unfinished packet is tried with its missing bits unheard, if the stream reached the end of its lead-in. The receiver is then as new. |
 
@@ -99,10 +99,10 @@ fn main() {
 - A packet that's recovered by itself drops the kept one if that has its length and bears its frame
   out. Otherwise it leaves it alone, as one that's too long does. Ending the stream drops the kept
   one, after the waiting packets have been tried.
-- A packet's two tries share the round limit, and its report counts the rounds of both. So use a
-  limit of 32 or more, above all for long frames. Of 100 frames of 8,188 bytes sent twice at
-  -4.7 dB, 27 come back with a limit of 16, and 92 with 32. With 8, most second tries have too few
-  rounds, and with 4 they have none.
+- A packet's two tries share the round limit, and its report counts the rounds of both. So the
+  default limit is 32. A lower one that you give is kept, but costs long frames most. Of 100 frames
+  of 8,188 bytes sent twice at -4.7 dB, 27 come back with a limit of 16, and 92 with 32. With 8,
+  most second tries have too few rounds, and with 4 they have none.
 
 **A packet bears a frame out** if some of its body was heard and, in each of the three parts that
 the frame would send, the soft bits that agree add up to at least twice the strength of those that
@@ -264,9 +264,9 @@ receiver to about 40,000 bits a second, and one who overlaps them slows it furth
 ### Repeats
 
 Frames that come back, of 2,000 that have 256 bytes and are each sent twice running, in white noise
-(bench/repeats.stet). At -5.5 dB, combining takes that from none to 92%.
+(bench/repeats.stet). At -5.5 dB, combining takes that from none to 93%.
 
-| Path | Without combining | With it | With it, and a round limit of 32 |
+| Path | Without combining | With it, and a round limit of 16 | With it, and the default of 32 |
 |-|-|-|-|
 | -4.5 dB | 1,834 | 1,947 | 2,000 |
 | -5 dB | 49 | 1,853 | 1,962 |
@@ -356,8 +356,10 @@ Finding the right packets, and taking the right bits of the stream for each body
 
 Of combining repeats:
 
-- It changes only what becomes of lost packets. With it or without, the same packets are reported,
-  by the same calls, and one that comes back without it has the same report with it.
+- At the same round limit, it changes only what becomes of lost packets. With it or without, the
+  same packets are reported, by the same calls, and one that comes back without it has the same
+  report with it.
+- A round limit that's given is kept exactly. Otherwise it's 32 with combining, and 16 without.
 - What's kept is never larger than the body of the largest frame.
 - A body that wasn't heard bears no frame out. Any other that has no wrong bits bears out its own.
 
@@ -399,9 +401,9 @@ holds on to the kept packet in between, and that two copies are enough to give a
   another, on generated streams of whole, cut, weak and overlong packets.
 - That at most 1% of packets are missed or lost on each path above (test/packet_losses.sh), and that
   noise, silence and a stuck carrier give no frames.
-- That combining brings back at least four in five frames at -5.5 dB (test/repeats.sh), and that a
-  packet that's too long leaves the kept one alone. Whole streams of damaged copies are compared
-  with a plain version of the rules.
+- That combining brings back at least four in five frames at -5.5 dB, and 85 of 100 frames of 2,000
+  bytes at -4.7 dB (test/repeats.sh), and that a packet that's too long leaves the kept one alone.
+  Whole streams of damaged copies are compared with a plain version of the rules.
 - That bearing a frame out takes two to one in each part, makes the wrong frames above at least five
   times rarer, and costs at most 2% of the true repeats in the table (test/wrong_frames.sh).
 - That a packet matches samples from a separate program that follows the format above.

@@ -44,15 +44,21 @@ pub type Receiver { settings: Settings, scanner: Scanner, combiner: Combiner? }
 data Settings { seed: u32, largest_frame: FrameSize, round_limit: Size }
 
 // With `combine_repeats`, it keeps its latest lost packet. The next that can't be recovered by
-// itself is tried together with that one, if they have the same length.
+// itself is tried together with that one, if they have the same length. Its two tries share the
+// round limit, so the default of 16 is then doubled.
 pub fn Receiver.new(
   seed: u32,
   largest_frame: FrameSize,
-  round_limit: Size = default_round_limit,
+  round_limit: Size? = none,
   combine_repeats: Bool = false,
 ) -> Receiver {
+  tries = if combine_repeats { 2 } else { 1 }
   Receiver {
-    settings: Settings { seed, largest_frame, round_limit },
+    settings: Settings {
+      seed,
+      largest_frame,
+      round_limit: round_limit else (tries * default_round_limit),
+    },
     scanner: Scanner(largest_frame),
     combiner: if combine_repeats { Combiner {} } else { none },
   }

@@ -42,6 +42,21 @@ fn check_long_repeats() {
   Console.print("{recovered} of 100 frames of 2,000 bytes come back at -4.7 dB")
   if recovered < 85 { panic("that's fewer than 85") }
   if reports != given_32.listen(stream) { panic("those aren't the reports for a limit of 32") }
+
+  var given_16 = Receiver(seed, turbo.max_frame_size, 16, combine_repeats: true)
+  if given_16.listen(stream).map(rounds_of).max() != 16 { panic("a limit of 16 wasn't kept") }
+
+  var plain = Receiver(seed, turbo.max_frame_size)
+  var plain_16 = Receiver(seed, turbo.max_frame_size, 16)
+  if plain.listen(stream) != plain_16.listen(stream) { panic("the plain default isn't 16") }
+}
+
+fn rounds_of(report: Report) -> Size {
+  match report.outcome {
+    :decoded(decoded) => decoded.rounds
+    :lost(lost) => lost.rounds
+    :too_long => 0
+  }
 }
 
 // The packets are all in one stream, with noise between them, and half of them are inverted.

@@ -157,7 +157,9 @@ test "once a frame has come back, its lost copy affects no later report" (rng_se
 
 test "combining changes only what becomes of lost packets, and delays no report" (rng_seed: u32) {
   var rng = random.new(rng_seed)
-  var plain = Receiver(seed, largest), combining = Receiver(seed, largest, combine_repeats: true)
+  round_limit = rng.below(33)
+  var plain = Receiver(seed, largest, round_limit)
+  var combining = Receiver(seed, largest, round_limit, combine_repeats: true)
   for bit in random_stream(edit rng).soft {
     expect_no_worse(combining.listen([bit]), plain.listen([bit]))
   }
