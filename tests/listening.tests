@@ -80,6 +80,23 @@ test "a lead-in with no body stalls, and an unfinished one is forgotten" {
   expect receiver.listen(packet(call)[255..]) == []
 }
 
+test "a packet that began before the stream did is reported at 0" {
+  var receiver = Receiver(seed, 8188, 32, combine_repeats: each(false, true))
+  expect receiver.listen(packet(call)[1..]) == [intact(0, call)]
+  expect receiver.listen(packet("A")) == [intact(655, "A")]
+  expect receiver.end_stream() == []
+
+  expect receiver.listen(packet(call)[100..].map(bit => -bit)) == [intact(0, call)]
+  expect receiver.listen(packet("A").map(bit => -bit)) == [intact(556, "A")]
+  expect receiver.end_stream() == []
+}
+
+test "unless too little of its lead-in is left" {
+  var receiver = Receiver(seed, 8188, 32, combine_repeats: each(false, true))
+  expect receiver.listen(packet(call)[200..] + packet("A")) == [intact(456, "A")]
+  expect receiver.end_stream() == []
+}
+
 test "a frame whose bytes are a packet gives one report" {
   frame = Encoder(call.size, seed).encode_packet(call)
   expect all_reports(packet(frame)) == [intact(0, frame)]
