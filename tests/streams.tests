@@ -109,6 +109,39 @@ test "how a stream is cut into pieces doesn't change its reports" (events: Event
   expect reports + receiver.end_stream() == all_reports(soft, largest)
 }
 
+test "silence at the start of a stream changes only the positions" (
+  first: Sent,
+  events: Events,
+  gap: Gap,
+  combine_repeats: Bool,
+  rng_seed: u32,
+) {
+  var receiver = Receiver(seed, largest, combine_repeats: combine_repeats)
+  var rng = random.new(rng_seed)
+  whole = stream_of([Event.whole(first)] + events, edit rng).soft
+  for missed in [rng.below(141), rng.below(whole.size)] {
+    var at_once = receiver.listen(whole[missed..])
+    at_once += receiver.end_stream()
+    var delayed = receiver.listen(silence(gap) + whole[missed..])
+    delayed += receiver.end_stream()
+    for edit report in delayed { report.position = report.position.saturating_sub(u64(gap)) }
+    expect at_once == delayed
+  }
+}
+
+test "a noiseless packet comes back if the stream has the last 116 bits of its lead-in" (
+  sent: Sent,
+  rng_seed: u32,
+) {
+  var receiver = Receiver(seed, largest), rng = random.new(rng_seed)
+  frame = sent.frame(edit rng)
+  soft = sent.soft_bits(frame, edit rng)
+  for missed in [rng.below(140), 140] {
+    expect receiver.listen(soft[missed..]) == [intact(0, frame)]
+    expect receiver.end_stream() == []
+  }
+}
+
 test "every lead-in is reported, in order and on time" (events: Events, rng_seed: u32) {
   var receiver = Receiver(seed, largest), rng = random.new(rng_seed), reports = List<Report>()
   stream = stream_of(events, edit rng)
