@@ -41,6 +41,7 @@ None.
 21. At the same round limit, a packet that comes back without combining comes back with it, with the
     same report.
 22. Unless I ask it to combine repeats, a receiver's reports and speed are unaffected by the option.
+23. Silence at the start of a stream changes nothing in the reports but their positions.
 
 ## Other rules
 - A round's confidence has two measures, each added up over both decoders: the strength of their

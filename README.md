@@ -62,6 +62,9 @@ that the packets began, each no later than the piece with its last bit, unless i
 earlier packet's announced length to run out. A packet that's lost, too long or cut short doesn't
 hide one that begins inside it.
 
+Bits from before a stream's start count as unheard, so a stream may begin up to 140 bits into a
+clean lead-in. A packet that began before the start is reported at position 0.
+
 ### Combining repeats
 
 With `combine_repeats: true`, a repeat makes use of the copy that was lost. The sender does nothing
@@ -399,6 +402,8 @@ holds on to the kept packet in between, and that two copies are enough to give a
   wouldn't.
 - That reports have the right positions, come in order and on time, and that no packet hides
   another, on generated streams of whole, cut, weak and overlong packets.
+- That silence at the start of a stream changes only the positions, on the same streams, begun at
+  any bit.
 - That at most 1% of packets are missed or lost on each path above (test/packet_losses.sh), and that
   noise, silence and a stuck carrier give no frames.
 - That combining brings back at least four in five frames at -5.5 dB, and 85 of 100 frames of 2,000

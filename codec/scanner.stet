@@ -10,7 +10,8 @@ pub type Scanner {
   end: Size,
   sent: List<Bool>,  // What recovered packets sent in the places from `start` up to `sent_end`.
   sent_end: Size,
-  pub readonly position: u64,   // Where heard[start] is in the stream, modulo 2^64.
+  before_stream: Size,  // How many of the bits from `start` on are from before the stream began.
+  pub readonly position: u64,  // Where heard[start] is in the stream, modulo 2^64, or 0 before it.
   pub readonly found: LeadIn?,  // The lead-in that begins there.
 }
   where start <= end <= heard.size
@@ -22,14 +23,16 @@ pub fn packet_bits(frame_size: FrameSize) -> Size {
   lead_in_bits + 8 * layout.coded_size(frame_size)
 }
 
-// It has room for one packet with a frame of this size.
+// It has room for one packet with a frame of this size. It starts with unheard bits, since the
+// stream's first bit may be any bit of a lead-in.
 pub fn Scanner.new(largest_frame: FrameSize) -> Scanner {
   Scanner {
     heard: List.filled(packet_bits(largest_frame), i8(0)),
     start: 0,
-    end: 0,
+    end: lead_in_bits - 1,
     sent: List.filled(packet_bits(largest_frame), false),
     sent_end: 0,
+    before_stream: lead_in_bits - 1,
     position: 0,
     found: none,
   }
@@ -37,13 +40,13 @@ pub fn Scanner.new(largest_frame: FrameSize) -> Scanner {
 
 pub fn Scanner.capacity(self) -> Size { @heard.size }
 
-// The number of bits that have been heard from `position` on.
+// The number of bits that it holds, with any from before the stream.
 pub fn Scanner.backlog(self) -> Size { @end - @start }
 
 pub fn Scanner.hear(edit self, bit: i8) {
   require @backlog() < @capacity()
   claim @capacity() == (old self).capacity() and @has_searched()
-  claim @is_rest_of((old self).kept() + [bit], old @position)
+  claim @is_rest_of((old self).kept() + [bit], old self)
 
   if @end == @heard.size { @make_room() }
   @heard[@end] = bit
@@ -73,7 +76,7 @@ pub fn Scanner.skip(edit self) {
   require @found is not none
   claim @capacity() == (old self).capacity() and @has_searched()
   claim @backlog() < (old self).backlog()
-  claim @is_rest_of((old self).kept(), old @position)
+  claim @is_rest_of((old self).kept(), old self)
 
   @found = none
   @advance()
@@ -81,7 +84,7 @@ pub fn Scanner.skip(edit self) {
 }
 
 fn Scanner.search(edit self) {
-  claim @is_rest_of((old self).kept(), old @position) and @has_searched()
+  claim @is_rest_of((old self).kept(), old self) and @has_searched()
 
   while @found is none and @backlog() >= lead_in_bits {
     decreases @backlog()
@@ -96,7 +99,7 @@ fn Scanner.advance(edit self) {
   require @found is none, @backlog() > 0
 
   @start += 1
-  @position = @position +% 1
+  if @before_stream > 0 { @before_stream -= 1 } else { @position = @position +% 1 }
 }
 
 // Moves the backlog to the front. A long one belongs to a packet, which is moved at most once.
@@ -172,10 +175,14 @@ pub spec fn Scanner.has_searched(self) -> Bool { @found is not none or @backlog(
 
 pub spec fn Scanner.kept(self) -> [i8] { @heard[@start..@end] }
 
-// Whether it holds the end of these bits, and knows its position, given that of their first.
-pub spec fn Scanner.is_rest_of(self, bits: [i8], first: u64) -> Bool {
+// Whether it holds the end of these bits, and knows its position, given that `earlier` was at their
+// first.
+pub spec fn Scanner.is_rest_of(self, bits: [i8], earlier: Scanner) -> Bool {
   passed = bits.size - @backlog()
-  passed >= 0 and @kept() == bits[passed..] and @position == (Int(first) + passed) % (1 << 64)
+  passed >= 0
+    and @kept() == bits[passed..]
+    and @before_stream == max(earlier.before_stream - passed, 0)
+    and @position == (Int(earlier.position) + max(passed - earlier.before_stream, 0)) % (1 << 64)
 }
 
 spec fn has_no_wrong_bits(heard: [i8], sent: [Bool]) -> Bool {
