@@ -239,9 +239,10 @@ A lead-in is read by its signs alone. It needs 116 more right than wrong, and 44
 bits. That sets these limits, which bench/lead_ins.stet measures:
 
 - **A lead-in that's wiped out loses its packet,** with no report. A clean one survives having half
-  of its bits unheard, and a noisy one less. In white noise, the share that are missed or misread
-  is 0.04% at -4 dB, 0.24% at -4.5 dB, 1.1% at -5 dB and 10% at -6 dB. A misread one is reported
-  with the wrong size, as lost or too long.
+  of its bits unheard in one unbroken run, but not every second bit, and a noisy one survives less.
+  At 0 dB, a static crash of 126 bits inside it loses about two packets in three (1,358 of 2,000).
+- **In white noise,** the share that are missed or misread is 0.04% at -4 dB, 0.24% at -4.5 dB, 1.1%
+  at -5 dB and 10% at -6 dB. A misread one is reported with the wrong size, as lost or too long.
 - **Noise passes for a lead-in** about once in 600 million bits (16 in ten billion). It's reported
   as lost or too long. Unless it's too long, later reports wait for its announced length to run
   out, so a smaller `largest_frame` makes that wait rarer and shorter.
@@ -260,9 +261,23 @@ for a receiver whose largest frame is that size.
 | 8,188 bytes | 660 µs | 13 ms | 6.3 ms | 394 KB | 1.2 MB |
 
 The peak is about 145 bytes for each byte of the largest frame, plus 14 KB, apart from the reports
-that a call returns. It's added up from the buffers' sizes, and was measured at 8,188 bytes. Each
-lead-in that's accepted costs a decoding, so a jammer who sends them back to back slows the largest
-receiver to about 40,000 bits a second, and one who overlaps them slows it further.
+that a call returns. It's added up from the buffers' sizes, and was measured at 8,188 bytes.
+
+Each lead-in that's accepted costs a decoding, so a jammer who sends them back to back slows the
+largest receiver to about 40,000 bits a second. **Overlapping false lead-ins slow it to below 9,600,
+and ending the stream can then take a minute.** These figures are for a repeating pattern that
+announces nearly the largest frame every 43 to 53 bits (bench/jamming.stet). They vary by about a
+third from run to run, and another pattern could be worse.
+
+| Largest frame | Bits a second | With combining | Ending the stream | With combining |
+|-|-|-|-|-|
+| 8,188 bytes | 6,200 | 3,000 | 33 s | 70 s |
+| 4,096 bytes | 13,000 | 7,000 | 7 s | 15 s |
+| 2,048 bytes | 38,000 | 18,000 | 1.3 s | 2.8 s |
+| 1,024 bytes | 60,000 | 30,000 | 0.4 s | 0.7 s |
+| 256 bytes | 200,000 | 130,000 | 0.02 s | 0.04 s |
+
+So halving `largest_frame` about doubles the speed, and ends the stream in a quarter of the time.
 
 ### Repeats
 

@@ -23,10 +23,31 @@ fn main() {
     Console.print("{snr_db} dB: {missed} missed and {misread} misread, of 200,000")
   }
 
+  measure_crashes()
+
   var receiver = turbo.Receiver(1, 0), reports = 0
   for _ in 0..10_000 {
     reports += receiver.listen(rng.bytes(1_000_000).map(byte => i8.wrap(byte))).size
   }
 
   Console.print("{reports} reports in ten billion bits of noise")
+}
+
+// A 256-byte body survives a static crash of this length at 0 dB.
+fn measure_crashes() {
+  encoder = turbo.Encoder(256, 1)
+  var receiver = turbo.Receiver(1, 256), rng = random.new(1), lost = 0
+  for _ in 0..2000 {
+    var soft = channel.transmit(encoder.encode_packet(rng.bytes(256)), 0.0, edit rng)
+    start = rng.between(0, 256 - 126)
+    for edit bit in soft[start..start + 126] {
+      bit = if rng.below(2) == 0 { 127 } else { -127 }
+    }
+
+    var reports = receiver.listen(soft)
+    reports += receiver.end_stream()
+    if not reports.any(report => report.outcome is :decoded(_)) { lost += 1 }
+  }
+
+  Console.print("{lost} of 2,000 packets lost to a crash of 126 bits in the lead-in, at 0 dB")
 }
