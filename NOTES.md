@@ -30,7 +30,8 @@ None.
 17. A packet that's lost, too long or cut short doesn't hide one that begins inside its announced
     length, even if the cut one is recovered.
 18. Ending the stream reports every packet whose lead-in was heard, and leaves the receiver as new.
-19. Rules 4, 5 and 9 hold for each packet, and its two tries share the round limit.
+19. Rules 4, 5 and 9 hold for each packet, and its two tries share the round limit. A frame from
+    combining is always borne out by its report's own packet.
 20. A receiver that I ask to combine repeats keeps what it heard of its latest lost packet, and of
     that one alone. A packet of the same length that can't be recovered by itself is tried together
     with it. If that gives a frame that the later packet bears out, by README.md's rule, the later

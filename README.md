@@ -361,6 +361,9 @@ Of packets:
 - A body has each bit of the bare frame exactly once. Putting a noiseless one back in order gives
   a noiseless bare frame, whether or not it's inverted.
 - How the stream is cut into pieces never changes the reports.
+- Every report that `listen` or `end_stream` returns is within the round limit. Any frame in it
+  passed the checksum, and the body that was taken for that report either gives that frame by itself
+  or bears it out.
 - A receiver never panics or hangs, whatever it hears, and its buffer never grows.
 - A packet is reported as too long exactly when its frame is longer than the receiver accepts, and
   no decoder is made for it.
@@ -388,11 +391,10 @@ These rules of combining are proved only for the step that handles one packet:
 - The second try's frame is reported exactly when the later packet bears it out, and then nothing is
   kept. A packet that stays lost takes the kept one's place. One that's recovered by itself drops
   the kept one exactly when that has its length and bears its frame out.
-- A packet gives a frame only if that passed the checksum. Its two tries together never run past the
-  round limit, and their rounds are counted truly.
+- A packet's two tries together never run past the round limit, and their rounds are counted truly.
 
-It's only tested that a receiver takes that step for each packet, reports its answer unchanged and
-holds on to the kept packet in between, and that two copies are enough to give a frame.
+It's only tested that a receiver gives each step the packet that the last one kept, and that two
+copies are enough to give a frame.
 
 ## What's only tested
 

@@ -70,12 +70,16 @@ pub fn Receiver.new(
 pub fn Receiver.listen(edit self, soft: [SoftBit]) -> List<Report> {
   claim terminates
   claim bit_by_bit(old self, soft) is some(end) and self == end.receiver and result == end.reports
+  claim @settings == old @settings
+  claim every report in result { is_trustworthy(report, @settings) }
 
   var reports = List<Report>()
   for at, bit in soft {
     invariant bit_by_bit(old self, soft[..at]) is some(so_far)
       and self == so_far.receiver
       and reports == so_far.reports
+    invariant @settings == old @settings
+    invariant every report in reports { is_trustworthy(report, @settings) }
 
     reports.append(@hear(bit))
   }
@@ -84,6 +88,8 @@ pub fn Receiver.listen(edit self, soft: [SoftBit]) -> List<Report> {
 }
 
 fn Receiver.hear(edit self, bit: SoftBit) -> List<Report> {
+  claim every report in result { is_trustworthy(report, @settings) }
+
   @scanner.hear(bit)
   collect_reports(edit @scanner, edit @combiner, @settings, has_ended: false)
 }
@@ -93,6 +99,7 @@ fn Receiver.hear(edit self, bit: SoftBit) -> List<Report> {
 pub fn Receiver.end_stream(edit self) -> List<Report> {
   claim terminates
   claim @settings == old @settings
+  claim every report in result { is_trustworthy(report, @settings) }
   claim self == Receiver(
     @settings.seed,
     @settings.largest_frame,
@@ -119,6 +126,7 @@ fn collect_reports(
   claim if has_ended { scanner.found is none }
   claim (combiner is none) == (old combiner is none)
   claim kept_bits(combiner) <= max(kept_bits(old combiner), 24 * settings.largest_frame + 112)
+  claim every report in result { is_trustworthy(report, settings) }
 
   // No lead-in can make it build a larger decoder than it was made for.
   claim before Decoder.new(frame_size, _) { frame_size <= settings.largest_frame }
@@ -136,6 +144,7 @@ fn collect_reports(
   spec var as_alone: [Report] = []
   while scanner.found is some(found) {
     decreases scanner.backlog()
+    invariant every report in reports { is_trustworthy(report, settings) }
     invariant is_no_worse(reports, as_alone), combiner is not none or reports == as_alone
     invariant if collect_alone(scanner, settings, has_ended) is some(rest) {
       collect_alone(old scanner, settings, has_ended) is some(whole)
@@ -174,18 +183,6 @@ fn receive_packet(
     result == alone.0 or (alone.0 is :lost(_) and old combiner is not none)
   }
 
-  // One that's recovered by itself drops the kept packet, if that bears its frame out.
-  claim (combiner is none) == (old combiner is none)
-  claim if Combiner.retry never called and old combiner is some(before) {
-    result is :decoded(decoded)
-      and combiner
-        == if is_borne_out(decoded.frame, before.kept, settings.seed) {
-          Combiner {}
-        } else {
-          before
-        }
-  }
-
   claim before Combiner.retry(repeats, given, lead_in, alone, used) {
     repeats == old combiner
       and given == (old scanner).body()
@@ -196,10 +193,22 @@ fn receive_packet(
 
   claim every Combiner.retry(repeats) returned outcome { result == outcome and combiner == repeats }
 
+  // One that's recovered by itself drops any kept copy of its frame, and changes nothing else.
+  claim (combiner is none) == (old combiner is none)
+  claim Combiner.drop_copy_of.calls.size + Combiner.retry.calls.size == Int(combiner is not none)
+  claim before Combiner.drop_copy_of(repeats, frame, used) {
+    repeats == old combiner
+      and used == Encoder(found.frame_size, settings.seed)
+      and last decode_packet returned alone
+      and alone.0 is :decoded(decoded)
+      and decoded.frame == frame
+  }
+
+  claim every Combiner.drop_copy_of(repeats) returned _ { combiner == repeats }
+
   // However many tries it has, the rules on the checksum and the rounds hold for the whole packet.
-  claim if result is :decoded(_) { layout.passes_checksum returned true }
   claim rounds_of(result) == Decoder.run_round.calls.size
-  claim rounds_of(result) <= settings.round_limit
+  claim is_sound(result, heard_of((old scanner).body(), found), settings)
 
   (outcome, encoder) = decode_packet(edit scanner, found, settings)
   if edit combiner is some(repeats) {
@@ -213,14 +222,17 @@ fn receive_packet(
 // Also returns an encoder for the packet's length, since its shuffle has already been made.
 fn decode_packet(edit scanner: Scanner, found: LeadIn, settings: Settings) -> (Outcome, Encoder) {
   claim result.1 == Encoder(found.frame_size, settings.seed)
-  claim if result.0 is :decoded(decoded) { decoded.frame.size == found.frame_size }
+  claim if result.0 is :decoded(decoded) {
+    decoded.frame.size == found.frame_size
+      and passed_checksum(decoded.frame)
+      and is_given_by(decoded.frame, heard_of((old scanner).body(), found), settings)
+  }
 
   // The outcome is that of one decoding of the body, so a decoder's rules hold for each packet.
   claim Decoder.decode.calls.size == 1
   claim before Decoder.decode(used, given, limit) {
     used == Decoder(found.frame_size, settings.seed)
-      and given
-        == scatter.gather((old scanner).body(), 24 * found.frame_size + 112, found.is_inverted)
+      and given == heard_of((old scanner).body(), found)
       and limit == settings.round_limit
   }
 
@@ -257,6 +269,47 @@ fn decode_packet(edit scanner: Scanner, found: LeadIn, settings: Settings) -> (O
 spec fn is_up_to_date(scanner: Scanner, largest_frame: Int) -> Bool {
   waiting = scanner.found else return scanner.backlog() < 256
   waiting.frame_size <= largest_frame and scanner.backlog() < 24 * waiting.frame_size + 368
+}
+
+// Unless it's too long, a report has the answer for the packet that the scanner found at its
+// position, and that answer is sound.
+spec fn is_trustworthy(report: Report, settings: Settings) -> Bool {
+  report.outcome is :too_long or any receive_packet(scanner, _, found, _) returned outcome {
+    report == Report { position: scanner.position, frame_size: found.frame_size, outcome }
+      and scanner.found == found
+      and is_sound(outcome, heard_of(scanner.body(), found), settings)
+  }
+}
+
+// It's within the round limit. Any frame passed the checksum, and what was heard of this packet
+// either gives that frame by itself or bears it out.
+spec fn is_sound(outcome: Outcome, heard: [SoftBit], settings: Settings) -> Bool {
+  rounds_of(outcome) <= settings.round_limit and match outcome {
+    :decoded(Decoded { frame, .. }) => passed_checksum(frame)
+      and (is_given_by(frame, heard, settings) or is_borne_out(frame, heard, settings.seed))
+    :lost(_) | :too_long => true
+  }
+}
+
+spec fn passed_checksum(frame: [u8]) -> Bool {
+  any layout.passes_checksum(block) returned passed {
+    passed and block.size == frame.size + 4 and block[..frame.size] == frame
+  }
+}
+
+// Whether a new decoder gets this frame from these soft bits.
+spec fn is_given_by(frame: [u8], heard: [SoftBit], settings: Settings) -> Bool {
+  frame.size <= max_frame_size
+    and heard.size == 24 * frame.size + 112
+    and layout.is_block_of(
+      last_stage(Decoder(frame.size, settings.seed), heard, settings.round_limit, 0).block,
+      frame,
+    )
+}
+
+// A packet's body, the right way up and in the code's order.
+spec fn heard_of(body: [SoftBit], found: LeadIn) -> [SoftBit] {
+  scatter.gather(body, 24 * found.frame_size + 112, found.is_inverted)
 }
 
 internal spec fn Receiver.round_limit(self) -> Int { @settings.round_limit }

@@ -19,7 +19,7 @@ fn Combiner.retry(
 ) -> Outcome {
   proved require alone.rounds <= settings.round_limit
 
-  spec heard = scatter.gather(body, 24 * found.frame_size + 112, found.is_inverted)
+  spec heard = heard_of(body, found)
 
   // A frame leaves nothing kept, and a loss leaves just what was heard of this packet.
   claim result is not :too_long
@@ -48,7 +48,10 @@ fn Combiner.retry(
     problem is Lost(answer) and result is :lost(lost) and lost.reason == answer.reason
   }
 
-  claim if result is :decoded(_) { layout.passes_checksum returned true }
+  claim if result is :decoded(decoded) {
+    passed_checksum(decoded.frame) and is_borne_out(decoded.frame, heard, settings.seed)
+  }
+
   claim rounds_of(result) == alone.rounds + Decoder.run_round.calls.size
   claim rounds_of(result) <= settings.round_limit
 
@@ -84,6 +87,11 @@ fn Combiner.retry(
 // Once a frame has come back by itself, a kept copy of it could only bring it back again.
 fn Combiner.drop_copy_of(edit self, frame: [u8], encoder: Encoder) {
   proved require frame.size == encoder.frame_size
+
+  spec is_copy =
+    (old @kept).size == 24 * frame.size + 112 and bears_out(old @kept, encoder.encode(frame))
+
+  claim @kept == if is_copy { [] } else { old @kept }
 
   if @kept.size != 8 * coded_size(encoder.frame_size) { return }
   coded = encoder.encode(frame) catch _ { never }
