@@ -68,6 +68,16 @@ fn check_longest_packet() {
   recovered =
     reports.count(report => report.outcome is :decoded(decoded) and decoded.frame == frame)
   if reports.size != 2 or recovered != 2 { panic("the longest packet didn't cross a weak path") }
+
+  intact = Report {
+    position: 0,
+    frame_size: frame.size,
+    outcome: :decoded(Decoded { frame, rounds: 0 }),
+  }
+
+  if all_reports(turbo.soft_bits(packet)[140..]) != [intact] {
+    panic("the longest packet didn't come back from a stream that began late")
+  }
 }
 
 fn check_longest_repeat() {
@@ -80,6 +90,11 @@ fn check_longest_repeat() {
   outcomes = all_reports(first + second, combine_repeats: true).map(report => report.outcome)
   if not (outcomes is [:lost(_), :decoded(decoded)] and decoded.frame == frame) {
     panic("two copies of the longest packet weren't combined")
+  }
+
+  delivered = all_reports(first + turbo.soft_bits(packet) + second, combine_repeats: true)
+  if delivered.map(report => report.outcome) is not [:lost(_), :decoded(_), :lost(_)] {
+    panic("a copy of the longest packet was kept after its frame came back")
   }
 }
 
