@@ -45,7 +45,7 @@ fn random_stream(edit rng: random.Rng) -> Stream {
   stream
 }
 
-// README.md's rule, done plainly.
+// README.md's rule for bearing a frame out, done plainly.
 fn plain_bears_out(body: [SoftBit], frame: [u8]) -> Bool {
   parity_bits = 8 * frame.size + 40
   var agreeing = [0, 0, 0], disagreeing = [0, 0, 0]
@@ -58,7 +58,7 @@ fn plain_bears_out(body: [SoftBit], frame: [u8]) -> Bool {
   agreeing.sum() > 0 and [0, 1, 2].all(part => agreeing[part] >= 2 * disagreeing[part])
 }
 
-// NOTES.md's rule 20, done plainly.
+// README.md's rules for combining repeats, with NOTES.md's on sums and reasons, done plainly.
 fn plain_reports(stream: Stream, round_limit: Size) -> List<Report> {
   var reports = List<Report>(), kept: List<SoftBit>? = none
   for (position, frame_size) in stream.lead_ins {
