@@ -42,6 +42,16 @@ test "a noiseless frame comes back exactly, with no rounds" (frame: ShortFrame, 
   expect decoder.decode(soft, round_limit: 0) == Decoded { frame, rounds: 0 }
 }
 
+test "a bit that wasn't heard is taken to be 0" {
+  frame = "CQ de N0CALL"
+  var decoder = Decoder(frame.size, 73)
+  soft = soft_bits(Encoder(frame.size, 73).encode(frame))
+  only_ones = soft.map(bit => max(bit, 0))
+  only_zeros = soft.map(bit => min(bit, 0))
+  expect decoder.decode(only_ones, round_limit: 0) == Decoded { frame: frame.bytes, rounds: 0 }
+  expect decoder.decode(only_zeros, round_limit: 0) fails Lost { reason: :out_of_rounds, rounds: 0 }
+}
+
 // `decode` never gives such a frame a round, so this test has to.
 test "rounds on a noiseless frame support every bit that was sent" (frame: ShortFrame, seed: u32) {
   coded = Encoder(frame.size, seed).encode(frame)

@@ -1,7 +1,7 @@
 import random
-import turbo { Encoder, Lost, Receiver, Report }
+import turbo { Decoded, Encoder, Lost, Receiver, Report }
 
-import ./air { all_reports, call, intact, packet, recovers, seed, silence }
+import ./air { all_reports, call, intact, loses, packet, recovers, seed, silence }
 
 test "a packet is reported by its last bit, whether it comes bit by bit or in one piece" {
   stream = silence(5) + packet(call)
@@ -95,6 +95,48 @@ test "unless too little of its lead-in is left" {
   var receiver = Receiver(seed, 8188, 32, combine_repeats: each(false, true))
   expect receiver.listen(packet(call)[200..] + packet("A")) == [intact(456, "A")]
   expect receiver.end_stream() == []
+}
+
+test "a stream that begins 141 bits into a lead-in misses that packet" {
+  expect all_reports(packet(call)[141..] + packet("A")) == [intact(515, "A")]
+}
+
+test "a packet that's too long and began before the stream is reported at its lead-in's end" {
+  stream = packet(call)[100..] + packet("A")
+  var receiver = Receiver(seed, 11), arrivals = List<(Int, Report)>()
+  for at, bit in stream {
+    for report in receiver.listen([bit]) { arrivals.push((at + 1, report)) }
+  }
+
+  too_long = Report { position: 0, frame_size: 12, outcome: :too_long }
+  expect arrivals == [(156, too_long), (stream.size, intact(556, "A"))]
+  expect receiver.end_stream() == []
+}
+
+test "a packet that's cut at both ends comes back when the stream is ended" {
+  var receiver = Receiver(seed, 8188)
+  expect receiver.listen(packet(call)[100..556]) == []
+  decoded = Decoded { frame: call.bytes, rounds: 1 }
+  expect receiver.end_stream()
+    == [Report { position: 0, frame_size: 12, outcome: :decoded(decoded) }]
+}
+
+test "a noiseless packet comes back though it was made with another seed" {
+  soft = turbo.soft_bits(Encoder(call.size, 74).encode_packet(call))
+  expect all_reports(soft) == [intact(0, call)]
+}
+
+test "a lead-in is missed without its even bits, and misread without its odd ones" {
+  var without_even = packet(call), without_odd = packet(call)
+  for at in 0..256 by 2 {
+    without_even[at] = 0
+    without_odd[at + 1] = 0
+  }
+
+  expect all_reports(without_even + packet("A")) == [intact(656, "A")]
+  expect all_reports(without_odd + packet("A")) is [first, second]
+    and loses(first, 0, 0)
+    and second == intact(656, "A")
 }
 
 test "a frame whose bytes are a packet gives one report" {

@@ -15,18 +15,17 @@ fn random_frame(rng_seed: u32) -> List<u8> {
   rng.bytes(256)
 }
 
-// Neither the front of a packet nor its back is enough alone.
-fn front(frame: [u8]) -> List<SoftBit> {
+// A packet of which only the lead-in and this run of the body are heard.
+fn part_of_body(frame: [u8], start: Size, end: Size) -> List<SoftBit> {
   var soft = packet(frame)
-  soft[256 + 1900..].fill(0)
+  soft[256..256 + start].fill(0)
+  soft[256 + end..].fill(0)
   soft
 }
 
-fn back(frame: [u8]) -> List<SoftBit> {
-  var soft = packet(frame)
-  soft[256..6512 - 1900].fill(0)
-  soft
-}
+// Neither the front of a 256-byte frame's body nor its back is enough alone.
+fn front(frame: [u8]) -> List<SoftBit> { part_of_body(frame, 0, 1900) }
+fn back(frame: [u8]) -> List<SoftBit> { part_of_body(frame, 6256 - 1900, 6256) }
 
 fn heard_as(soft: [SoftBit], one: SoftBit, zero: SoftBit) -> List<SoftBit> {
   soft.map(bit => if bit > 0 { one } else if bit < 0 { zero } else { 0 })
@@ -145,6 +144,32 @@ test "a packet that only helps the kept one's frame along is lost, and is kept f
     and loses(second, 728, 15)
     and second.outcome == :lost(Lost { reason: :stalled, rounds: 16 })
     and recovers(third, 1456, "CQ de N0CALL #2")
+}
+
+test "an intact sum that the later packet doesn't bear out leaves just that packet kept" {
+  on = part_of_body("RELAY 1", 8, 280)
+  off = heard_as(part_of_body("RELAY 0", 0, 272), 1, -1)
+  again = heard_as(part_of_body("RELAY 0", 8, 280), 1, -1)
+  lost = Lost { reason: :out_of_rounds, rounds: 0 }
+  expect reports_of(on + off + again, Receiver(seed, 8188, 0, combine_repeats: true)) == [
+    Report { position: 0, frame_size: 7, outcome: :lost(lost) },
+    Report { position: 536, frame_size: 7, outcome: :lost(lost) },
+    intact(1072, "RELAY 0"),
+  ]
+}
+
+test "bits that give a frame in two copies don't when they're spread over three" {
+  receiver = Receiver(seed, 8188, combine_repeats: true)
+  last = part_of_body(call, 120, 180)
+  expect reports_of(part_of_body(call, 0, 120) + last, receiver) is [earlier, later]
+    and loses(earlier, 0, 12)
+    and recovers(later, 656, call)
+
+  spread = part_of_body(call, 0, 60) + part_of_body(call, 60, 120) + last
+  expect reports_of(spread, receiver) is [first, second, third]
+    and loses(first, 0, 12)
+    and loses(second, 656, 12)
+    and loses(third, 1312, 12)
 }
 
 test "a lost packet of another length takes the kept one's place" {
