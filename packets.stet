@@ -245,7 +245,7 @@ fn decode_packet(edit scanner: Scanner, found: LeadIn, settings: Settings) -> (O
   claim Decoder.run_round.calls.size <= settings.round_limit
   claim rounds_of(result.0) == Decoder.run_round.calls.size
 
-  soft = scatter.gather(scanner.body(), 8 * coded_size(found.frame_size), found.is_inverted)
+  soft = scatter.gather(scanner.body(), layout.body_bits(found.frame_size), found.is_inverted)
   var decoder = Decoder(found.frame_size, settings.seed)
   outcome = Outcome.decoded(decoder.decode(soft, settings.round_limit)) catch failure {
     match failure {

@@ -55,7 +55,7 @@ fn Combiner.retry(
   claim rounds_of(result) == alone.rounds + Decoder.run_round.calls.size
   claim rounds_of(result) <= settings.round_limit
 
-  latest = scatter.gather(body, 8 * coded_size(found.frame_size), found.is_inverted)
+  latest = scatter.gather(body, layout.body_bits(found.frame_size), found.is_inverted)
   var both = replace(edit @kept, latest)
   if both.size != @kept.size { return :lost(alone) }
 
@@ -70,7 +70,7 @@ fn Combiner.retry(
 
     // An earlier packet that was nearly enough can be tipped over by one with a different frame. So
     // this packet, which is now the kept one, has to bear the frame out.
-    if not bears_out(@kept, decoder.into_encoder().encode(decoded.frame)) {
+    if not bears_out(@kept, decoder.into_encoder().encode(decoded.frame), found.frame_size) {
       return :lost(Lost { ..alone, rounds })
     }
 
@@ -88,14 +88,14 @@ fn Combiner.retry(
 fn Combiner.drop_copy_of(edit self, frame: [u8], encoder: Encoder) {
   proved require frame.size == encoder.frame_size
 
-  spec is_copy =
-    (old @kept).size == 24 * frame.size + 112 and bears_out(old @kept, encoder.encode(frame))
+  spec is_copy = (old @kept).size == 24 * frame.size + 112
+    and bears_out(old @kept, encoder.encode(frame), frame.size)
 
   claim @kept == if is_copy { [] } else { old @kept }
 
-  if @kept.size != 8 * coded_size(encoder.frame_size) { return }
+  if @kept.size != layout.body_bits(encoder.frame_size) { return }
   coded = encoder.encode(frame) catch _ { never }
-  if bears_out(@kept, coded) { @kept = [] }
+  if bears_out(@kept, coded, frame.size) { @kept = [] }
 }
 
 // The rest is only for the proofs.
@@ -103,7 +103,11 @@ fn Combiner.drop_copy_of(edit self, frame: [u8], encoder: Encoder) {
 spec fn is_borne_out(frame: [u8], heard: [SoftBit], seed: u32) -> Bool {
   frame.size <= max_frame_size
     and heard.size == 24 * frame.size + 112
-    and bears_out(heard, Encoder(frame.size, seed).encode(frame) catch _ { return false })
+    and bears_out(
+      heard,
+      Encoder(frame.size, seed).encode(frame) catch _ { return false },
+      frame.size,
+    )
 }
 
 spec fn is_sum(sum: [SoftBit], one: [SoftBit], other: [SoftBit]) -> Bool {

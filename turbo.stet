@@ -232,11 +232,11 @@ pub fn Decoder.decode(
 
   claim terminates
 
-  expected = 8 * coded_size(@frame_size)
+  expected = layout.body_bits(@frame_size)
   if soft.size != expected { fail WrongSize { expected, actual: soft.size } }
 
   var block = List.filled(@frame_size + layout.checksum_size, u8(0))
-  layout.pack_bits(block_part(soft, 8 * block.size), edit block, heard => heard > 0)
+  layout.pack_bits(block_part(soft, @frame_size), edit block, heard => heard > 0)
 
   // The first check is of the bits just as they were heard.
   prove block == heard_block(soft, @frame_size)
@@ -281,7 +281,7 @@ fn Decoder.forget_last_frame(edit self) {
 // Gives each decoder a turn, and writes what they then decide into `block`. Returns the confidence
 // of the two together, since either may be the only one that's getting anywhere.
 fn Decoder.run_round(edit self, soft: [SoftBit], edit block: [u8]) -> Confidence {
-  require soft.size == 8 * coded_size(@frame_size), 8 * block.size == @beliefs.size
+  require soft.size == layout.body_bits(@frame_size), 8 * block.size == @beliefs.size
   claim never allocates
   claim never panics
   claim terminates
@@ -316,37 +316,37 @@ fn Decoder.run_round(edit self, soft: [SoftBit], edit block: [u8]) -> Confidence
   claim result.strength == total_confidence.calls.sum(call => call.result?.strength else 0)
   claim result.reach == total_confidence.calls.sum(call => call.result?.reach else 0)
 
-  bits = @beliefs.size
-  @in_order.refine(received(soft, bits, 0), edit @beliefs, edit @window, none)
+  with_first_parity = received(soft, @frame_size, layout.first_parity_span(@frame_size))
+  @in_order.refine(with_first_parity, edit @beliefs, edit @window, none)
   first = total_confidence(@beliefs)
 
-  @shuffled.refine(
-    received(soft, bits, 2 * bits + layout.tail_bits),
-    edit @beliefs,
-    edit @window,
-    @interleaver.order[..],
-  )
+  with_second_parity = received(soft, @frame_size, layout.second_parity_span(@frame_size))
+  @shuffled.refine(with_second_parity, edit @beliefs, edit @window, @interleaver.order[..])
   second = total_confidence(@beliefs)
 
   layout.pack_bits(@beliefs, edit block, belief => decision(belief) == 1)
   Confidence { strength: first.strength + second.strength, reach: first.reach + second.reach }
 }
 
-fn received(soft: [SoftBit], bits: Size, parity_start: Size) -> Received {
-  require max(parity_start, bits) + bits + layout.tail_bits <= soft.size
+// What the decoder of this parity works from.
+fn received(soft: [SoftBit], frame_size: FrameSize, parity: layout.Span) -> Received {
+  require soft.size == layout.body_bits(frame_size)
+  require parity == layout.first_parity_span(frame_size)
+    or parity == layout.second_parity_span(frame_size)
 
-  tail_start = parity_start + bits
+  tail_start = layout.tail_start(parity)
   Received {
-    block: block_part(soft, bits),
-    parity: soft[parity_start..tail_start],
+    block: block_part(soft, frame_size),
+    parity: soft[parity.start..tail_start],
     tail: soft[tail_start..tail_start + 2 * trellis.tail_steps],
   }
 }
 
-fn block_part(soft: [SoftBit], bits: Size) -> [SoftBit] {
-  require 2 * bits + layout.tail_bits <= soft.size
+fn block_part(soft: [SoftBit], frame_size: FrameSize) -> [SoftBit] {
+  require soft.size == layout.body_bits(frame_size)
 
-  soft[bits + layout.tail_bits..2 * bits + layout.tail_bits]
+  block = layout.block_span(frame_size)
+  soft[block.start..block.end]
 }
 
 // The rest is only for the proofs.

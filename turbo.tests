@@ -232,7 +232,7 @@ test "a used decoder answers as a new one does, with idle lanes or several windo
 
 test "silence, a stuck carrier and noise aren't frames" {
   size = each(0, 1, 4, 60, 256)
-  count = 8 * coded_size(size)
+  count = layout.body_bits(size)
   var decoder = Decoder(size, 0), rng = random.new(3)
   for level in [0, 127, -128] {
     expect decoder.decode(List.filled(count, i8(level))) fails Lost { .. }
@@ -267,7 +267,7 @@ test "a hopeless frame stalls long before the round limit" {
 
 test "silence gives no confidence, so it stalls after four rounds unless the limit is lower" {
   var decoder = Decoder(each(0, 16, 70), 1)
-  silence = List.filled(8 * coded_size(decoder.frame_size), i8(0))
+  silence = List.filled(layout.body_bits(decoder.frame_size), i8(0))
   expect decoder.decode(silence, 3) fails Lost { reason: :out_of_rounds, rounds: 3 }
   expect decoder.decode(silence, 4) fails Lost { reason: :stalled, rounds: 4 }
   expect decoder.decode(silence) fails Lost { reason: :stalled, rounds: 4 }

@@ -10,14 +10,40 @@ import crc
 import ./interleaver { max_bits }
 
 pub const checksum_size = 4
-pub const tail_bits = 8
+const tail_bits = 8
 pub const max_frame_size = max_bits / 8 - checksum_size
 
 pub type FrameSize = Int where 0 <= it <= max_frame_size
 
 pub fn block_bits(frame_size: FrameSize) -> Size { 8 * (frame_size + checksum_size) }
 
-pub fn coded_size(frame_size: FrameSize) -> Size { 3 * (frame_size + checksum_size) + 2 }
+// The bits of a transmission from `start` up to `end`. A parity's span includes its tail.
+pub data Span { start: Size, end: Size }
+
+pub fn first_parity_span(frame_size: FrameSize) -> Span {
+  Span { start: 0, end: block_bits(frame_size) + tail_bits }
+}
+
+pub fn block_span(frame_size: FrameSize) -> Span {
+  start = first_parity_span(frame_size).end
+  Span { start, end: start + block_bits(frame_size) }
+}
+
+pub fn second_parity_span(frame_size: FrameSize) -> Span {
+  start = block_span(frame_size).end
+  Span { start, end: start + block_bits(frame_size) + tail_bits }
+}
+
+pub fn tail_start(parity: Span) -> Size {
+  require parity.end >= tail_bits
+
+  parity.end - tail_bits
+}
+
+// The number of bits in a whole transmission, and so in a packet's body.
+pub fn body_bits(frame_size: FrameSize) -> Size { second_parity_span(frame_size).end }
+
+pub fn coded_size(frame_size: FrameSize) -> Size { body_bits(frame_size) / 8 }
 
 // The CRC-32C of the frame's size and then its bytes. Without the size, silence would pass as an
 // empty frame, and a stuck carrier as four bytes of 0xff.

@@ -19,9 +19,7 @@ pub type Scanner {
     and sent_end <= end
     and (found is none or end - start >= lead_in_bits)
 
-pub fn packet_bits(frame_size: FrameSize) -> Size {
-  lead_in_bits + 8 * layout.coded_size(frame_size)
-}
+pub fn packet_bits(frame_size: FrameSize) -> Size { lead_in_bits + layout.body_bits(frame_size) }
 
 // It has room for one packet with a frame of this size. It starts with unheard bits, since the
 // stream's first bit may be any bit of a lead-in.

@@ -7,7 +7,7 @@
 import ./layout { bit_at }
 
 // The number of bits in a body.
-type BodyBits = Int where 8 <= it <= 8 * layout.coded_size(layout.max_frame_size)
+type BodyBits = Int where 8 <= it <= layout.body_bits(layout.max_frame_size)
 
 fn stride_for(bits: BodyBits) -> Size {
   claim result < bits and result.gcd(bits) == 1

@@ -15,7 +15,7 @@ test "the missing end of a body is gathered as unheard bits" {
 }
 
 test "a fade over 30% of a body takes no two neighbors, and its share of each part of the code" {
-  bits = 8 * layout.coded_size(each(0, 1, 16, 42, 256, 1000))
+  bits = layout.body_bits(each(0, 1, 16, 42, 256, 1000))
   start = each(0..=7) * bits / 10
   stride = stride_for(bits)
   is_faded = List.filled_by(bits, at => start <= at * stride % bits < start + 3 * bits / 10)

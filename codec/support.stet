@@ -4,11 +4,11 @@
 // ends send nearly the same block and first parity, which would outvote the second parity in one
 // total. Because of the shuffle, that parity usually differs in about half of its bits.
 
-import ./layout { is_bit_set }
+import ./layout { FrameSize, Span, is_bit_set }
 
 // `heard` is the right way up and in the code's order, and `coded` is what the frame would send.
-pub fn bears_out(heard: [i8], coded: [u8]) -> Bool {
-  require heard.size == 8 * coded.size
+pub fn bears_out(heard: [i8], coded: [u8], frame_size: FrameSize) -> Bool {
+  require heard.size == layout.body_bits(frame_size), heard.size == 8 * coded.size
 
   // Silence bears nothing out, and any other copy with no wrong bits does, however faint or short.
   claim if result {
@@ -19,23 +19,20 @@ pub fn bears_out(heard: [i8], coded: [u8]) -> Bool {
     result == any bit in heard { bit != 0 }
   }
 
-  // Each parity, with its tail, is one byte longer than the block.
-  block_start = (coded.size + 1) / 3
-  block_end = coded.size - block_start
   heard.any(bit => bit != 0)
-    and mostly_agrees(heard, coded, 0, 8 * block_start)
-    and mostly_agrees(heard, coded, 8 * block_start, 8 * block_end)
-    and mostly_agrees(heard, coded, 8 * block_end, heard.size)
+    and mostly_agrees(heard, coded, layout.first_parity_span(frame_size))
+    and mostly_agrees(heard, coded, layout.block_span(frame_size))
+    and mostly_agrees(heard, coded, layout.second_parity_span(frame_size))
 }
 
 // Whether the bits that agree have at least twice the strength of those that don't. For a true copy
 // at -5.5 dB it's about seven times, and for unrelated bits the two are about equal.
-fn mostly_agrees(heard: [i8], coded: [u8], start: Size, end: Size) -> Bool {
-  require end <= heard.size, heard.size == 8 * coded.size
+fn mostly_agrees(heard: [i8], coded: [u8], span: Span) -> Bool {
+  require span.end <= heard.size, heard.size == 8 * coded.size
   claim if has_no_wrong_bits(heard, coded) { result }
 
   var agreeing = 0, disagreeing = 0
-  for at in start..end {
+  for at in span.start..span.end {
     support = if is_bit_set(coded, at) { Int(heard[at]) } else { -Int(heard[at]) }
     agreeing += max(support, 0)
     disagreeing += max(-support, 0)

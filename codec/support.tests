@@ -3,10 +3,10 @@ const ones: [u8; 14] = [0xff; 14]
 
 test "silence bears nothing out, and one faint bit that agrees is enough" {
   var heard = [i8(0); 112]
-  expect not bears_out(heard, ones)
+  expect not bears_out(heard, ones, frame_size: 0)
   heard[each(0..112)] = 1
-  expect bears_out(heard, ones)
-  expect not bears_out(heard, [0; 14])
+  expect bears_out(heard, ones, frame_size: 0)
+  expect not bears_out(heard, [0; 14], frame_size: 0)
 }
 
 test "each part has to agree by two to one in strength, however well the others do" {
@@ -16,7 +16,7 @@ test "each part has to agree by two to one in strength, however well the others 
   heard[first..last + 1].fill(0)
   heard[disagreeing] = -50
   heard[agreeing] = 100
-  expect bears_out(heard, ones)
+  expect bears_out(heard, ones, frame_size: 0)
   heard[agreeing] = 99
-  expect not bears_out(heard, ones)
+  expect not bears_out(heard, ones, frame_size: 0)
 }
