@@ -23,8 +23,13 @@ pub fn Encoder.encode_packet(self, frame: [u8]) -> List<u8> fails WrongSize {
       and scatter.is_body_of(result[32..], @encode(frame))
   }
 
-  body = scatter.scatter(@encode(frame))
-  concat([write_lead_in(@frame_size), body])
+  packet_of(@encode(frame), @frame_size)
+}
+
+fn packet_of(coded: [u8], frame_size: FrameSize) -> List<u8> {
+  require coded.size == coded_size(frame_size)
+
+  concat([write_lead_in(frame_size), scatter.scatter(coded)])
 }
 
 // What became of one packet. Its position is the number of soft bits that came before its first.
@@ -170,25 +175,35 @@ fn collect_reports(
   reports
 }
 
+// Tries the found packet by itself. If that gives a frame, the scanner and any combiner are told
+// what was sent. If it doesn't, any combiner gives the packet a second try.
 fn receive_packet(
   edit scanner: Scanner,
   edit combiner: Combiner?,
   found: LeadIn,
   settings: Settings,
 ) -> Outcome {
-  // Only a packet that's lost by itself is tried again.
-  claim Combiner.retry.calls.size
-    == Int(old combiner is not none and decode_packet returned (:lost(_), _))
-  claim every decode_packet returned alone {
-    result == alone.0 or (alone.0 is :lost(_) and old combiner is not none)
+  spec body = heard_of((old scanner).body(), found)
+
+  // Every packet has one try by itself, whose answer stands unless a combiner tries again.
+  claim decode_alone.calls.size == 1
+  claim before decode_alone(given, frame_size, used) {
+    given == body and frame_size == found.frame_size and used == settings
   }
 
-  claim before Combiner.retry(repeats, given, lead_in, alone, used) {
+  claim every decode_alone returned alone {
+    result == outcome_of(alone) or (alone is :lost(_) and old combiner is not none)
+  }
+
+  // Only a packet that's lost by itself is tried again.
+  claim Combiner.retry.calls.size
+    == Int(old combiner is not none and decode_alone returned :lost(_))
+  claim before Combiner.retry(repeats, given, frame_size, alone, used) {
     repeats == old combiner
-      and given == (old scanner).body()
-      and lead_in == found
+      and given == body
+      and frame_size == found.frame_size
       and used == settings
-      and decode_packet returned (:lost(alone), _)
+      and decode_alone returned :lost(alone)
   }
 
   claim every Combiner.retry(repeats) returned outcome { result == outcome and combiner == repeats }
@@ -196,70 +211,81 @@ fn receive_packet(
   // One that's recovered by itself drops any kept copy of its frame, and changes nothing else.
   claim (combiner is none) == (old combiner is none)
   claim Combiner.drop_copy_of.calls.size + Combiner.retry.calls.size == Int(combiner is not none)
-  claim before Combiner.drop_copy_of(repeats, frame, used) {
+  claim before Combiner.drop_copy_of(repeats, coded, frame_size) {
     repeats == old combiner
-      and used == Encoder(found.frame_size, settings.seed)
-      and last decode_packet returned alone
-      and alone.0 is :decoded(decoded)
-      and decoded.frame == frame
+      and frame_size == found.frame_size
+      and last decode_alone returned alone
+      and alone is :recovered(decoded, _)
+      and encodes_to(decoded.frame, coded, settings.seed)
   }
 
   claim every Combiner.drop_copy_of(repeats) returned _ { combiner == repeats }
 
   // However many tries it has, the rules on the checksum and the rounds hold for the whole packet.
   claim rounds_of(result) == Decoder.run_round.calls.size
-  claim is_sound(result, heard_of((old scanner).body(), found), settings)
+  claim is_sound(result, body, settings)
 
-  (outcome, encoder) = decode_packet(edit scanner, found, settings)
-  if edit combiner is some(repeats) {
-    if outcome is :lost(alone) { return repeats.retry(scanner.body(), found, alone, settings) }
-    if outcome is :decoded(decoded) { repeats.drop_copy_of(decoded.frame, encoder) }
+  heard = scatter.gather(scanner.body(), layout.body_bits(found.frame_size), found.is_inverted)
+  match decode_alone(heard, found.frame_size, settings) {
+    :recovered(decoded, coded) => {
+      scanner.recognize(packet_of(coded, found.frame_size))
+      if edit combiner is some(repeats) { repeats.drop_copy_of(coded, found.frame_size) }
+      :decoded(decoded)
+    }
+    :lost(alone) => if edit combiner is some(repeats) {
+      repeats.retry(heard, found.frame_size, alone, settings)
+    } else {
+      :lost(alone)
+    }
   }
-
-  outcome
 }
 
-// Also returns an encoder for the packet's length, since its shuffle has already been made.
-fn decode_packet(edit scanner: Scanner, found: LeadIn, settings: Settings) -> (Outcome, Encoder) {
-  claim result.1 == Encoder(found.frame_size, settings.seed)
-  claim if result.0 is :decoded(decoded) {
-    decoded.frame.size == found.frame_size
+// What came of one try at a body. A frame comes with the bytes that `encode` gives for it, so that
+// what was heard can be compared with them.
+type Attempt = recovered(Decoded, List<u8>) | lost(Lost)
+
+// A packet's first try, which may use the whole round limit.
+fn decode_alone(heard: [SoftBit], frame_size: FrameSize, settings: Settings) -> Attempt {
+  proved require heard.size == 24 * frame_size + 112
+  claim if result is :recovered(decoded, coded) {
+    decoded.frame.size == frame_size
       and passed_checksum(decoded.frame)
-      and is_given_by(decoded.frame, heard_of((old scanner).body(), found), settings)
+      and is_given_by(decoded.frame, heard, settings)
+      and encodes_to(decoded.frame, coded, settings.seed)
   }
 
   // The outcome is that of one decoding of the body, so a decoder's rules hold for each packet.
   claim Decoder.decode.calls.size == 1
   claim before Decoder.decode(used, given, limit) {
-    used == Decoder(found.frame_size, settings.seed)
-      and given == heard_of((old scanner).body(), found)
-      and limit == settings.round_limit
+    used == Decoder(frame_size, settings.seed) and given == heard and limit == settings.round_limit
   }
 
-  claim every Decoder.decode(_, _, _) returned answer { result.0 == :decoded(answer) }
+  claim every Decoder.decode(_, _, _) returned answer { outcome_of(result) == :decoded(answer) }
   claim every Decoder.decode(_, _, _) failed problem {
-    problem is Lost(answer) and result.0 == :lost(answer)
+    problem is Lost(answer) and result == :lost(answer)
   }
 
-  claim (result.0 is :decoded(_)) == (layout.passes_checksum returned true)
+  claim (result is :recovered(_, _)) == (layout.passes_checksum returned true)
   claim Decoder.run_round.calls.size <= settings.round_limit
-  claim rounds_of(result.0) == Decoder.run_round.calls.size
+  claim rounds_of(outcome_of(result)) == Decoder.run_round.calls.size
 
-  soft = scatter.gather(scanner.body(), layout.body_bits(found.frame_size), found.is_inverted)
-  var decoder = Decoder(found.frame_size, settings.seed)
-  outcome = Outcome.decoded(decoder.decode(soft, settings.round_limit)) catch failure {
+  decode_body(heard, frame_size, settings.seed, settings.round_limit)
+}
+
+// Gives a body, the right way up and in the code's order, to a new decoder.
+fn decode_body(soft: [SoftBit], frame_size: FrameSize, seed: u32, round_limit: Size) -> Attempt {
+  proved require soft.size == 24 * frame_size + 112
+
+  var decoder = Decoder(frame_size, seed)
+  decoded = decoder.decode(soft, round_limit) catch failure {
     match failure {
-      Lost(lost) => :lost(lost)
+      Lost(lost) => return :lost(lost)
       WrongSize(_) => never
     }
   }
 
-  encoder = decoder.into_encoder()
-  if outcome is :decoded(decoded) {
-    scanner.recognize(encoder.encode_packet(decoded.frame) catch _ { never })
-  }
-
-  (outcome, encoder)
+  coded = decoder.into_encoder().encode(decoded.frame) catch _ { never }
+  :recovered(decoded, coded)
 }
 
 // The rest is only for the proofs.
@@ -307,6 +333,11 @@ spec fn is_given_by(frame: [u8], heard: [SoftBit], settings: Settings) -> Bool {
     )
 }
 
+spec fn encodes_to(frame: [u8], coded: [u8], seed: u32) -> Bool {
+  frame.size <= max_frame_size
+    and coded == (Encoder(frame.size, seed).encode(frame) catch _ { return false })
+}
+
 // A packet's body, the right way up and in the code's order.
 spec fn heard_of(body: [SoftBit], found: LeadIn) -> [SoftBit] {
   scatter.gather(body, 24 * found.frame_size + 112, found.is_inverted)
@@ -314,7 +345,14 @@ spec fn heard_of(body: [SoftBit], found: LeadIn) -> [SoftBit] {
 
 internal spec fn Receiver.round_limit(self) -> Int { @settings.round_limit }
 
-spec fn kept_bits(combiner: Combiner?) -> Int { combiner?.kept.size else 0 }
+spec fn kept_bits(combiner: Combiner?) -> Int { combiner?.kept?.size else 0 }
+
+spec fn outcome_of(attempt: Attempt) -> Outcome {
+  match attempt {
+    :recovered(decoded, _) => :decoded(decoded)
+    :lost(lost) => :lost(lost)
+  }
+}
 
 spec fn rounds_of(outcome: Outcome) -> Int {
   match outcome {
@@ -328,6 +366,10 @@ data Step { receiver: Receiver, reports: List<Report> }
 
 // A spec function can't call `hear` itself. To a proof, this is none if `hear` doesn't return.
 fn after_bit(take receiver: Receiver, bit: SoftBit) -> Step? {
+  // Without these, the proofs about `bit_by_bit` would have to assume that it does.
+  claim never panics
+  claim terminates
+
   reports = receiver.hear(bit)
   Step { receiver, reports }
 }

@@ -2,42 +2,44 @@
 
 part of turbo
 
-// Holds the latest lost packet's soft bits, the right way up and in the code's order. It's empty if
-// nothing is kept, and no packet's body is.
-type Combiner { kept: List<SoftBit> = [] }
+// Keeps the latest lost packet's body, if any, the right way up and in the code's order.
+type Combiner { kept: List<SoftBit>? = none }
 
-// Gives a second try to a packet that was lost when it was tried `alone`.
+// Gives a second try to a packet that was lost when it was tried `alone`, if the kept one has its
+// length. If the packet stays lost, it takes the kept one's place.
 //
 // The scanner isn't told of a frame that this recovers. It would take some lead-ins for that
 // frame's own bits, and so could hide a packet that comes back without combining.
 fn Combiner.retry(
   edit self,
-  body: [SoftBit],
-  found: LeadIn,
+  take heard: List<SoftBit>,
+  frame_size: FrameSize,
   alone: Lost,
   settings: Settings,
 ) -> Outcome {
-  proved require alone.rounds <= settings.round_limit
+  proved require heard.size == 24 * frame_size + 112, alone.rounds <= settings.round_limit
 
-  spec heard = heard_of(body, found)
+  spec later = old heard
+  spec has_same_length = (old @kept)?.size == later.size
 
   // A frame leaves nothing kept, and a loss leaves just what was heard of this packet.
   claim result is not :too_long
-  claim @kept == if result is :decoded(_) { [] } else { heard }
+  claim if result is :decoded(_) { @kept is none } else { @kept == later }
 
   // The two are tried together exactly when they have the same length.
-  claim Decoder.decode.calls.size == Int((old @kept).size == heard.size)
-  claim (old @kept).size == heard.size or result == :lost(alone)
-  claim before Decoder.new(frame_size, _) { frame_size == found.frame_size }
+  claim Decoder.decode.calls.size == Int(has_same_length)
+  claim has_same_length or result == :lost(alone)
+  claim before Decoder.new(size, _) { size == frame_size }
   claim before Decoder.decode(used, given, limit) {
-    used == Decoder(found.frame_size, settings.seed)
-      and is_sum(given, old @kept, heard)
+    used == Decoder(frame_size, settings.seed)
+      and old @kept is some(earlier)
+      and is_sum(given, earlier, later)
       and limit == settings.round_limit - alone.rounds
   }
 
   // Their frame is reported exactly when this packet bears it out.
   claim every Decoder.decode(_, _, _) returned answer {
-    if is_borne_out(answer.frame, heard, settings.seed) {
+    if is_borne_out(answer.frame, later, settings.seed) {
       result is :decoded(decoded) and decoded.frame == answer.frame
     } else {
       result is :lost(lost) and lost.reason == alone.reason
@@ -49,65 +51,79 @@ fn Combiner.retry(
   }
 
   claim if result is :decoded(decoded) {
-    passed_checksum(decoded.frame) and is_borne_out(decoded.frame, heard, settings.seed)
+    passed_checksum(decoded.frame) and is_borne_out(decoded.frame, later, settings.seed)
   }
 
   claim rounds_of(result) == alone.rounds + Decoder.run_round.calls.size
   claim rounds_of(result) <= settings.round_limit
 
-  latest = scatter.gather(body, layout.body_bits(found.frame_size), found.is_inverted)
-  var both = replace(edit @kept, latest)
-  if both.size != @kept.size { return :lost(alone) }
+  outcome: Outcome = if @kept.take() is some(earlier) and earlier.size == heard.size {
+    decode_together(earlier, heard, frame_size, alone, settings)
+  } else {
+    :lost(alone)
+  }
 
-  // A sum, unlike a mean, doesn't round faint bits away.
-  for at, bit in @kept { both[at] = both[at].saturating_add(bit) }
+  if outcome is :lost(_) { @kept = heard }
+  outcome
+}
 
-  // The round limit is for the packet, so its two tries share it.
-  var decoder = Decoder(found.frame_size, settings.seed)
-  {
-    decoded = decoder.decode(both, settings.round_limit - alone.rounds)
-    rounds = alone.rounds + decoded.rounds
+// The `later` packet's second try. The round limit is for the packet, so its two tries share it.
+fn decode_together(
+  take earlier: List<SoftBit>,
+  later: [SoftBit],
+  frame_size: FrameSize,
+  alone: Lost,
+  settings: Settings,
+) -> Outcome {
+  proved require earlier.size == later.size, later.size == 24 * frame_size + 112
+  proved require alone.rounds <= settings.round_limit
 
-    // An earlier packet that was nearly enough can be tipped over by one with a different frame. So
-    // this packet, which is now the kept one, has to bear the frame out.
-    if not bears_out(@kept, decoder.into_encoder().encode(decoded.frame), found.frame_size) {
-      return :lost(Lost { ..alone, rounds })
+  sum = add_copies(earlier, later)
+  match decode_body(sum, frame_size, settings.seed, settings.round_limit - alone.rounds) {
+    :recovered(decoded, coded) => {
+      // An earlier packet that was nearly enough can be tipped over by one with a different frame.
+      // So the later one has to bear the frame out.
+      rounds = alone.rounds + decoded.rounds
+      if not bears_out(later, coded, frame_size) { return :lost(Lost { ..alone, rounds }) }
+      :decoded(Decoded { ..decoded, rounds })
     }
-
-    @kept = []
-    :decoded(Decoded { ..decoded, rounds })
-  } catch failure {
-    match failure {
-      Lost(lost) => :lost(Lost { ..lost, rounds: alone.rounds + lost.rounds })
-      WrongSize(_) => never
-    }
+    :lost(lost) => :lost(Lost { ..lost, rounds: alone.rounds + lost.rounds })
   }
 }
 
-// Once a frame has come back by itself, a kept copy of it could only bring it back again.
-fn Combiner.drop_copy_of(edit self, frame: [u8], encoder: Encoder) {
-  proved require frame.size == encoder.frame_size
+// A sum, unlike a mean, doesn't round faint bits away.
+fn add_copies(take earlier: List<SoftBit>, later: [SoftBit]) -> List<SoftBit> {
+  require earlier.size == later.size
+  claim is_sum(result, old earlier, later)
 
-  spec is_copy = (old @kept).size == 24 * frame.size + 112
-    and bears_out(old @kept, encoder.encode(frame), frame.size)
+  var sum = earlier
+  for at, bit in later { sum[at] = sum[at].saturating_add(bit) }
+  sum
+}
 
-  claim @kept == if is_copy { [] } else { old @kept }
+// Once a frame has come back by itself, a kept copy of it could only bring it back again. `coded`
+// is what `encode` gives for that frame.
+fn Combiner.drop_copy_of(edit self, coded: [u8], frame_size: FrameSize) {
+  proved require coded.size == 3 * frame_size + 14
 
-  if @kept.size != layout.body_bits(encoder.frame_size) { return }
-  coded = encoder.encode(frame) catch _ { never }
-  if bears_out(@kept, coded, frame.size) { @kept = [] }
+  spec is_copy = old @kept is some(lost)
+    and lost.size == 24 * frame_size + 112
+    and bears_out(lost, coded, frame_size)
+
+  claim @kept == if is_copy { none } else { old @kept }
+
+  kept = @kept else return
+  if kept.size == layout.body_bits(frame_size) and bears_out(kept, coded, frame_size) {
+    @kept = none
+  }
 }
 
 // The rest is only for the proofs.
 
 spec fn is_borne_out(frame: [u8], heard: [SoftBit], seed: u32) -> Bool {
-  frame.size <= max_frame_size
-    and heard.size == 24 * frame.size + 112
-    and bears_out(
-      heard,
-      Encoder(frame.size, seed).encode(frame) catch _ { return false },
-      frame.size,
-    )
+  if frame.size > max_frame_size or heard.size != 24 * frame.size + 112 { return false }
+  coded = Encoder(frame.size, seed).encode(frame) catch _ { return false }
+  bears_out(heard, coded, frame.size)
 }
 
 spec fn is_sum(sum: [SoftBit], one: [SoftBit], other: [SoftBit]) -> Bool {
@@ -138,7 +154,14 @@ fn try_alone(take scanner: Scanner, settings: Settings) -> Tried? {
   outcome: Outcome = if found.frame_size > settings.largest_frame {
     :too_long
   } else {
-    decode_packet(edit scanner, found, settings).0
+    heard = scatter.gather(scanner.body(), 24 * found.frame_size + 112, found.is_inverted)
+    match decode_alone(heard, found.frame_size, settings) {
+      :recovered(decoded, coded) => {
+        scanner.recognize(packet_of(coded, found.frame_size))
+        :decoded(decoded)
+      }
+      :lost(lost) => :lost(lost)
+    }
   }
 
   report = Report { position: scanner.position, frame_size: found.frame_size, outcome }
