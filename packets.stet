@@ -76,7 +76,7 @@ pub fn Receiver.listen(edit self, soft: [SoftBit]) -> List<Report> {
   claim terminates
   claim bit_by_bit(old self, soft) is some(end) and self == end.receiver and result == end.reports
   claim @settings == old @settings
-  claim every report in result { is_trustworthy(report, @settings) }
+  claim every report in result { is_within_limit_and_fits_its_packet(report, @settings) }
 
   var reports = List<Report>()
   for at, bit in soft {
@@ -84,7 +84,7 @@ pub fn Receiver.listen(edit self, soft: [SoftBit]) -> List<Report> {
       and self == so_far.receiver
       and reports == so_far.reports
     invariant @settings == old @settings
-    invariant every report in reports { is_trustworthy(report, @settings) }
+    invariant every report in reports { is_within_limit_and_fits_its_packet(report, @settings) }
 
     reports.append(@hear(bit))
   }
@@ -93,7 +93,7 @@ pub fn Receiver.listen(edit self, soft: [SoftBit]) -> List<Report> {
 }
 
 fn Receiver.hear(edit self, bit: SoftBit) -> List<Report> {
-  claim every report in result { is_trustworthy(report, @settings) }
+  claim every report in result { is_within_limit_and_fits_its_packet(report, @settings) }
 
   @scanner.hear(bit)
   collect_reports(edit @scanner, edit @combiner, @settings, has_ended: false)
@@ -104,7 +104,7 @@ fn Receiver.hear(edit self, bit: SoftBit) -> List<Report> {
 pub fn Receiver.end_stream(edit self) -> List<Report> {
   claim terminates
   claim @settings == old @settings
-  claim every report in result { is_trustworthy(report, @settings) }
+  claim every report in result { is_within_limit_and_fits_its_packet(report, @settings) }
   claim self == Receiver(
     @settings.seed,
     @settings.largest_frame,
@@ -131,7 +131,7 @@ fn collect_reports(
   claim if has_ended { scanner.found is none }
   claim (combiner is none) == (old combiner is none)
   claim kept_bits(combiner) <= max(kept_bits(old combiner), 24 * settings.largest_frame + 112)
-  claim every report in result { is_trustworthy(report, settings) }
+  claim every report in result { is_within_limit_and_fits_its_packet(report, settings) }
 
   // No lead-in can make it build a larger decoder than it was made for.
   claim before Decoder.new(frame_size, _) { frame_size <= settings.largest_frame }
@@ -149,7 +149,7 @@ fn collect_reports(
   spec var as_alone: [Report] = []
   while scanner.found is some(found) {
     decreases scanner.backlog()
-    invariant every report in reports { is_trustworthy(report, settings) }
+    invariant every report in reports { is_within_limit_and_fits_its_packet(report, settings) }
     invariant is_no_worse(reports, as_alone), combiner is not none or reports == as_alone
     invariant if collect_alone(scanner, settings, has_ended) is some(rest) {
       collect_alone(old scanner, settings, has_ended) is some(whole)
@@ -223,7 +223,7 @@ fn receive_packet(
 
   // However many tries it has, the rules on the checksum and the rounds hold for the whole packet.
   claim rounds_of(result) == Decoder.run_round.calls.size
-  claim is_sound(result, body, settings)
+  claim is_within_limit_and_fits_body(result, body, settings)
 
   heard = scatter.gather(scanner.body(), layout.body_bits(found.frame_size), found.is_inverted)
   match decode_alone(heard, found.frame_size, settings) {
@@ -298,18 +298,23 @@ spec fn is_up_to_date(scanner: Scanner, largest_frame: Int) -> Bool {
 }
 
 // Unless it's too long, a report has the answer for the packet that the scanner found at its
-// position, and that answer is sound.
-spec fn is_trustworthy(report: Report, settings: Settings) -> Bool {
+// position, and that answer is within the limit and fits that packet's body.
+spec fn is_within_limit_and_fits_its_packet(report: Report, settings: Settings) -> Bool {
   report.outcome is :too_long or any receive_packet(scanner, _, found, _) returned outcome {
     report == Report { position: scanner.position, frame_size: found.frame_size, outcome }
       and scanner.found == found
-      and is_sound(outcome, heard_of(scanner.body(), found), settings)
+      and is_within_limit_and_fits_body(outcome, heard_of(scanner.body(), found), settings)
   }
 }
 
 // It's within the round limit. Any frame passed the checksum, and what was heard of this packet
-// either gives that frame by itself or bears it out.
-spec fn is_sound(outcome: Outcome, heard: [SoftBit], settings: Settings) -> Bool {
+// either gives that frame by itself or bears it out. That doesn't make it the frame that was sent,
+// since noise can make a body bear out an earlier packet's frame.
+spec fn is_within_limit_and_fits_body(
+  outcome: Outcome,
+  heard: [SoftBit],
+  settings: Settings,
+) -> Bool {
   rounds_of(outcome) <= settings.round_limit and match outcome {
     :decoded(Decoded { frame, .. }) => passed_checksum(frame)
       and (is_given_by(frame, heard, settings) or is_borne_out(frame, heard, settings.seed))

@@ -10,7 +10,7 @@ import ./trellis {
 // has the right signs, and that neither edge prefers a wrong state. Then each decision is the bit
 // that was sent, and no advice points away from it.
 pub proof fn sent_bit_wins(stretch: Stretch, inputs: [Int], first: Int, step: Int, belief: Int) {
-  require is_noiseless(stretch, inputs, first)
+  require favors_sent_path(stretch, inputs, first)
   require 0 <= step < stretch.steps.size, 0 <= first + step < inputs.size
   require 0 <= inputs[first + step] <= 1, stretch.concludes(step, belief)
   claim belief.floor_mod(2) == inputs[first + step]
@@ -19,7 +19,8 @@ pub proof fn sent_bit_wins(stretch: Stretch, inputs: [Int], first: Int, step: In
   best_path_is_sent(stretch, inputs, first, step, state_count)
 }
 
-spec fn is_noiseless(stretch: Stretch, inputs: [Int], first: Int) -> Bool {
+// All of the evidence has the signs that were sent, and neither edge prefers a wrong state.
+spec fn favors_sent_path(stretch: Stretch, inputs: [Int], first: Int) -> Bool {
   is_best_state(stretch.at_start, register(inputs, first))
     and is_best_state(stretch.at_end, register(inputs, first + stretch.steps.size))
     and every step, evidence in stretch.steps {
@@ -56,7 +57,7 @@ proof fn sent_state_leads(
   count: Int,
   state: State,
 ) {
-  require is_noiseless(stretch, inputs, first), 0 <= count <= stretch.steps.size
+  require favors_sent_path(stretch, inputs, first), 0 <= count <= stretch.steps.size
   decreases count
   claim stretch.score(direction, count, sent_state(stretch, inputs, first, direction, count))
       is some(best)
@@ -70,7 +71,7 @@ proof fn sent_state_leads(
 }
 
 proof fn best_path_is_sent(stretch: Stretch, inputs: [Int], first: Int, step: Int, states: Int) {
-  require is_noiseless(stretch, inputs, first)
+  require favors_sent_path(stretch, inputs, first)
   require 0 <= step < stretch.steps.size, 0 <= states <= state_count
 
   spec sent = input_at(inputs, first + step)

@@ -44,7 +44,7 @@ pub fn Scanner.backlog(self) -> Size { @end - @start }
 pub fn Scanner.hear(edit self, bit: i8) {
   require @backlog() < @capacity()
   claim @capacity() == (old self).capacity() and @has_searched()
-  claim @is_rest_of((old self).kept() + [bit], old self)
+  claim @is_rest_of((old self).backlog_contents() + [bit], old self)
 
   if @end == @heard.size { @make_room() }
   @heard[@end] = bit
@@ -74,7 +74,7 @@ pub fn Scanner.skip(edit self) {
   require @found is not none
   claim @capacity() == (old self).capacity() and @has_searched()
   claim @backlog() < (old self).backlog()
-  claim @is_rest_of((old self).kept(), old self)
+  claim @is_rest_of((old self).backlog_contents(), old self)
 
   @found = none
   @advance()
@@ -82,7 +82,7 @@ pub fn Scanner.skip(edit self) {
 }
 
 fn Scanner.search(edit self) {
-  claim @is_rest_of((old self).kept(), old self) and @has_searched()
+  claim @is_rest_of((old self).backlog_contents(), old self) and @has_searched()
 
   while @found is none and @backlog() >= lead_in_bits {
     decreases @backlog()
@@ -117,7 +117,7 @@ fn new_lead_in(heard: [i8], sent: [Bool]) -> LeadIn? {
   require heard.size >= lead_in_bits, sent.size <= heard.size
 
   // Whatever a packet with no wrong bits spells, nothing is found that silence wouldn't have given.
-  claim if has_no_wrong_bits(heard, sent) and result is not none {
+  claim if agrees_with_sent(heard, sent) and result is not none {
     result == read_lead_in(silenced(heard[..256], sent.size))
   }
 
@@ -140,7 +140,7 @@ fn new_lead_in(heard: [i8], sent: [Bool]) -> LeadIn? {
 // still on the air during the body that it announces.
 fn is_lookalike(lead_in: LeadIn, heard: [i8], sent: [Bool]) -> Bool {
   require heard.size >= lead_in_bits, sent.size <= heard.size
-  claim if has_no_wrong_bits(heard, sent) { result }
+  claim if agrees_with_sent(heard, sent) { result }
   claim if breaks_in(lead_in, heard, sent) { not result }
   claim never panics
 
@@ -171,19 +171,20 @@ inline fn count_wrong(heard: [i8], is_one: fn(Int) -> Bool) -> Size {
 // No lead-in is waiting to be found, unless it's behind the one that was.
 pub spec fn Scanner.has_searched(self) -> Bool { @found is not none or @backlog() < 256 }
 
-pub spec fn Scanner.kept(self) -> [i8] { @heard[@start..@end] }
+pub spec fn Scanner.backlog_contents(self) -> [i8] { @heard[@start..@end] }
 
 // Whether it holds the end of these bits, and knows its position, given that `earlier` was at their
 // first.
 pub spec fn Scanner.is_rest_of(self, bits: [i8], earlier: Scanner) -> Bool {
   passed = bits.size - @backlog()
   passed >= 0
-    and @kept() == bits[passed..]
+    and @backlog_contents() == bits[passed..]
     and @before_stream == max(earlier.before_stream - passed, 0)
     and @position == (Int(earlier.position) + max(passed - earlier.before_stream, 0)) % (1 << 64)
 }
 
-spec fn has_no_wrong_bits(heard: [i8], sent: [Bool]) -> Bool {
+// As far as the two overlap, each bit is unheard or has the sign that a recovered packet sent.
+spec fn agrees_with_sent(heard: [i8], sent: [Bool]) -> Bool {
   every at in 0..min(heard.size, sent.size) { heard[at] == 0 or (heard[at] > 0) == sent[at] }
 }
 
@@ -196,7 +197,7 @@ spec fn breaks_in(lead_in: LeadIn, heard: [i8], sent: [Bool]) -> Bool {
   require heard.size >= 256
 
   written = write_lead_in(lead_in.frame_size)
-  not has_no_wrong_bits(heard[..256], sent) and every at in 0..256 {
+  not agrees_with_sent(heard[..256], sent) and every at in 0..256 {
     heard[at] != 0 and (heard[at] > 0) == (is_bit_set(written, at) != lead_in.is_inverted)
   }
 }
