@@ -1,6 +1,6 @@
 // Laws about several calls, which are only here to be proved.
 
-import ./codec/layout { heard_block, is_bit_set, is_noiseless, packed_byte }
+import ./codec/layout { heard_block, is_noiseless }
 import ./codec/scatter { gather, is_body_of }
 import ./turbo {
   Decoded, Decoder, Encoder, FrameSize, Lost, Receiver, SoftBit, WrongSize, is_no_worse,

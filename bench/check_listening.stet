@@ -23,8 +23,9 @@ fn all_reports(stream: [SoftBit], combine_repeats: Bool = false) -> List<Report>
   reports + receiver.end_stream()
 }
 
-// Only signs are read, and a noiseless packet counts as silence once it's recovered. So these are
-// all the ways in which a noiseless packet can begin.
+// Only signs are read, and a noiseless packet counts as silence once it's recovered. So this
+// covers every noiseless lead-in that's heard whole. tests/streams.tests tries streams that begin
+// inside one.
 fn check_every_lead_in() {
   for frame_size in 0..=max_frame_size {
     for is_inverted in [false, true] {

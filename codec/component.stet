@@ -4,7 +4,6 @@
 // Forward scores carry on from window to window. The other scores at a window's edges aren't known
 // when they're needed, so it uses the latest ones that the neighboring window left there.
 
-import ./headroom { depth_of, is_edge }
 import ./interleaver { BitCount }
 import ./trellis { state_count, tail_steps }
 import ./window {

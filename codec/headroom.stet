@@ -5,10 +5,8 @@
 // within 38 * 767 = 29,146. An impossible state's score may saturate at the bottom, or creep up
 // from there, but it gains for only two steps before every state is possible, so it never wins.
 
-import ./exact {
-  Column, Direction, Evidence, Stretch, better, branch, gain, meaning, minus, plus, source,
-}
-import ./trellis { Bit, State, next_state, state_count }
+import ./exact { Column, Direction, Evidence, Stretch, better, gain, meaning, minus, plus, source }
+import ./trellis { Bit, State, state_count }
 import ./window { impossible, max_advice, window_steps }
 
 const max_received = 128

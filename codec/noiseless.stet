@@ -1,9 +1,9 @@
 // Ties the decoders' model to the encoder: without noise, the encoder's own path is the best one.
 // This is only here to be proved.
 
-import ./exact { Column, Direction, Stretch, branch, meaning, source }
+import ./exact { Column, Direction, Stretch, meaning, source }
 import ./trellis {
-  Bit, State, input_at, next_state, parity_at, parity_bit, previous_state, register, state_count,
+  State, input_at, next_state, parity_at, parity_bit, previous_state, register, state_count,
 }
 
 // Suppose that a stretch begins at step `first` of what was sent for `inputs`, that its evidence

@@ -1,7 +1,7 @@
 // A receiver that combines repeats.
 
 import random
-import turbo { Decoded, Encoder, Lost, Receiver, Report, SoftBit }
+import turbo { Encoder, Lost, Receiver, Report, SoftBit }
 
 import ../demo/channel
 import ./air { all_reports, call, intact, loses, packet, recovers, seed, silence }
