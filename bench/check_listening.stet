@@ -11,8 +11,10 @@ const seed = 73
 fn main() {
   check_every_lead_in()
   check_empty_air()
-  check_longest_packet()
-  check_longest_repeat()
+  check_longest_packet_crosses_weak_paths()
+  check_longest_packet_survives_a_late_start()
+  check_longest_copies_combine()
+  check_longest_copy_is_dropped_once_its_frame_is_back()
   check_flood(combine_repeats: false)
   check_flood(combine_repeats: true)
 }
@@ -58,10 +60,16 @@ fn check_empty_air() {
   }
 }
 
-fn check_longest_packet() {
-  var rng = random.new(1)
+data Sent { frame: List<u8>, packet: List<u8> }
+
+fn send_longest(edit rng: random.Rng) -> Sent {
   frame = rng.bytes(max_frame_size)
-  packet = Encoder(frame.size, seed).encode_packet(frame)
+  Sent { packet: Encoder(frame.size, seed).encode_packet(frame), frame }
+}
+
+fn check_longest_packet_crosses_weak_paths() {
+  var rng = random.new(1)
+  Sent { frame, packet } = send_longest(edit rng)
   var faded = channel.transmit(packet, 0.0, edit rng)
   faded[faded.size * 6 / 10..faded.size * 9 / 10].fill(0)
 
@@ -69,7 +77,11 @@ fn check_longest_packet() {
   recovered =
     reports.count(report => report.outcome is :decoded(decoded) and decoded.frame == frame)
   if reports.size != 2 or recovered != 2 { panic("the longest packet didn't cross a weak path") }
+}
 
+fn check_longest_packet_survives_a_late_start() {
+  var rng = random.new(1)
+  Sent { frame, packet } = send_longest(edit rng)
   intact = Report {
     position: 0,
     frame_size: frame.size,
@@ -81,10 +93,9 @@ fn check_longest_packet() {
   }
 }
 
-fn check_longest_repeat() {
+fn check_longest_copies_combine() {
   var rng = random.new(1)
-  frame = rng.bytes(max_frame_size)
-  packet = Encoder(frame.size, seed).encode_packet(frame)
+  Sent { frame, packet } = send_longest(edit rng)
   first = channel.transmit(packet, -5.5, edit rng)
   second = channel.transmit(packet, -5.5, edit rng)
 
@@ -92,9 +103,17 @@ fn check_longest_repeat() {
   if not (outcomes is [:lost(_), :decoded(decoded)] and decoded.frame == frame) {
     panic("two copies of the longest packet weren't combined")
   }
+}
 
-  delivered = all_reports(first + turbo.soft_bits(packet) + second, combine_repeats: true)
-  if delivered.map(report => report.outcome) is not [:lost(_), :decoded(_), :lost(_)] {
+// These are the same two copies that combine above.
+fn check_longest_copy_is_dropped_once_its_frame_is_back() {
+  var rng = random.new(1)
+  packet = send_longest(edit rng).packet
+  first = channel.transmit(packet, -5.5, edit rng)
+  second = channel.transmit(packet, -5.5, edit rng)
+
+  reports = all_reports(first + turbo.soft_bits(packet) + second, combine_repeats: true)
+  if reports.map(report => report.outcome) is not [:lost(_), :decoded(_), :lost(_)] {
     panic("a copy of the longest packet was kept after its frame came back")
   }
 }

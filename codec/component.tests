@@ -43,13 +43,16 @@ fn full_strength(edit rng: random.Rng, limit: Int) -> Int {
 
 type SmallSize = Int where 0 <= it <= 1200
 
-test "block after block, it concludes what the plain decoder does" (bits: SmallSize, seed: u32) {
+test "block after block, a component concludes what the plain decoder does" (
+  bits: SmallSize,
+  seed: u32,
+) {
   var component = Component(bits)
   expect_plain_conclusions(edit component, seed, any_strength)
   expect_plain_conclusions(edit component, seed, full_strength)
 }
 
-test "the tail may fall on either side of an edge, with the strongest evidence" {
+test "a component matches the plain decoder on the strongest evidence, wherever the tail falls" {
   var component = Component(each(29, 30, 32, 40, 56, 504, 509, 512, 520, 1016, 1021, 1024, 2080))
   expect_plain_conclusions(edit component, 1, full_strength)
   expect_plain_conclusions(edit component, 1, (edit _rng, limit) => limit)

@@ -1,6 +1,9 @@
 // Helpers for the tests of a receiver.
 
+import random
 import turbo { Decoded, Decoder, Encoder, FrameSize, Lost, Outcome, Receiver, Report, SoftBit }
+
+import ../demo/channel
 
 pub const seed: u32 = 73
 pub const call = "CQ de N0CALL"
@@ -9,7 +12,20 @@ pub fn packet(frame: [u8]) -> List<SoftBit> {
   turbo.soft_bits(Encoder(frame.size, seed).encode_packet(frame))
 }
 
+// A packet in white noise.
+pub fn weak(frame: [u8], snr_db: F64, edit rng: random.Rng) -> List<SoftBit> {
+  channel.transmit(Encoder(frame.size, seed).encode_packet(frame), snr_db, edit rng)
+}
+
 pub fn silence(bits: Size) -> List<SoftBit> { List.filled(bits, i8(0)) }
+
+// `lead_ins` has the position and the frame size of each packet whose lead-in is whole.
+pub data Stream { soft: List<SoftBit> = [], lead_ins: List<(Int, Int)> = [] }
+
+pub fn Stream.add_packet(edit self, soft: [SoftBit], frame_size: Size) {
+  if soft.size >= 256 { @lead_ins.push((@soft.size, frame_size)) }
+  @soft.extend(soft)
+}
 
 // The report of a frame that took no rounds.
 pub fn intact(position: Size, frame: [u8]) -> Report {

@@ -91,7 +91,7 @@ test "a packet that began before the stream did is reported at 0" {
   expect receiver.end_stream() == []
 }
 
-test "unless too little of its lead-in is left" {
+test "a packet that began before the stream is missed if too little of its lead-in is left" {
   var receiver = Receiver(seed, 8188, 32, combine_repeats: each(false, true))
   expect receiver.listen(packet(call)[200..] + packet("A")) == [intact(456, "A")]
   expect receiver.end_stream() == []

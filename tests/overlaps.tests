@@ -1,10 +1,9 @@
 // Lead-ins inside another packet's announced length, both real ones and lookalikes.
 
 import random
-import turbo { Encoder, Receiver }
+import turbo { Receiver }
 
-import ../demo/channel
-import ./air { all_reports, call, intact, packet, recovers, seed, silence }
+import ./air { all_reports, call, intact, packet, recovers, seed, silence, weak }
 import ./forging { frame_that_sends }
 
 test "a body that spells out a whole packet gives one report" {
@@ -16,7 +15,7 @@ test "a body that spells out a whole packet gives one report" {
 
   var rng = random.new(1)
   for _ in 0..10 {
-    reports = all_reports(channel.transmit(Encoder(100, seed).encode_packet(frame), -2.0, edit rng))
+    reports = all_reports(weak(frame, -2.0, edit rng))
     expect reports.size == 1 and recovers(reports[0], 0, frame)
   }
 }

@@ -3,7 +3,7 @@
 import random
 import turbo { Decoded, Encoder, Lost, Outcome, Receiver, Report, SoftBit }
 
-import ./air { packet, plain_body, plain_decode, seed, silence }
+import ./air { Stream, packet, plain_body, plain_decode, seed, silence }
 
 const largest = 12
 
@@ -30,16 +30,12 @@ fn damaged_copy(frame: [u8], edit rng: random.Rng) -> List<SoftBit> {
   soft
 }
 
-// `lead_ins` has the position and the frame size of each packet.
-data Stream { soft: List<SoftBit> = [], lead_ins: List<(Int, Int)> = [] }
-
 fn random_stream(edit rng: random.Rng) -> Stream {
   var stream = Stream {}
   for _ in 0..rng.between(2, 10) {
     frame = frames[rng.below(frames.size)]
     stream.soft.extend(silence([0, 5, 400][rng.below(3)]))
-    stream.lead_ins.push((stream.soft.size, frame.size))
-    stream.soft.extend(damaged_copy(frame, edit rng))
+    stream.add_packet(damaged_copy(frame, edit rng), frame.size)
   }
 
   stream
@@ -93,7 +89,7 @@ fn plain_reports(stream: Stream, round_limit: Size) -> List<Report> {
   reports
 }
 
-test "a receiver follows the plain rule, in one stream after another" (rng_seed: u32) {
+test "combining follows the plain model, in one stream after another" (rng_seed: u32) {
   var rng = random.new(rng_seed)
   round_limit = rng.below(33)
   var receiver = Receiver(seed, largest, round_limit, combine_repeats: true)
@@ -120,23 +116,25 @@ fn nearly_enough(frame: [u8]) -> List<SoftBit> {
 // A copy that's nearly enough, and then two faint ones of a frame that may differ in its last byte.
 // They have wrong bits, so that they fall on both sides of the rule for bearing a frame out.
 fn tipping_stream(edit rng: random.Rng) -> Stream {
-  var frame = rng.bytes(rng.between(1, largest))
-  var stream = Stream { soft: nearly_enough(frame), lead_ins: [(0, frame.size)] }
+  var stream = Stream {}, frame = rng.bytes(rng.between(1, largest))
+  stream.add_packet(nearly_enough(frame), frame.size)
   frame[frame.size - 1] ^= u8(rng.below(2))
   for _ in 0..2 {
     percent_wrong = rng.between(15, 35)
-    stream.lead_ins.push((stream.soft.size, frame.size))
-    for at, bit in packet(frame) {
-      stream.soft.push(
-        if at >= 256 and rng.below(100) < percent_wrong { -bit / 8 } else { bit / 8 }
-      )
+    var faint = packet(frame).map(bit => bit / 8)
+    for edit bit in faint[256..] {
+      if rng.below(100) < percent_wrong { bit = -bit }
     }
+
+    stream.add_packet(faint, frame.size)
   }
 
   stream
 }
 
-test "it follows the plain rule when a faint packet tips the kept one over" (rng_seed: u32) {
+test "combining follows the plain model when a faint packet tips the kept one over" (
+  rng_seed: u32,
+) {
   var rng = random.new(rng_seed)
   round_limit = rng.between(8, 32)
   var receiver = Receiver(seed, largest, round_limit, combine_repeats: true)
@@ -175,7 +173,7 @@ fn expect_no_worse(combined: [Report], alone: [Report]) {
   }
 }
 
-test "the generated streams do have copies that combine" {
+test "the streams that are generated to test combining have copies that combine" {
   var rng = random.new(1), rescued = 0
   for _ in 0..50 {
     stream = random_stream(edit rng)

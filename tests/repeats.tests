@@ -1,10 +1,9 @@
 // A receiver that combines repeats.
 
 import random
-import turbo { Encoder, Lost, Receiver, Report, SoftBit }
+import turbo { Lost, Receiver, Report, SoftBit }
 
-import ../demo/channel
-import ./air { all_reports, call, intact, loses, packet, recovers, seed, silence }
+import ./air { all_reports, call, intact, loses, packet, recovers, seed, silence, weak }
 import ./forging { frame_that_sends }
 
 const f = random_frame(1)
@@ -31,10 +30,6 @@ fn heard_as(soft: [SoftBit], one: SoftBit, zero: SoftBit) -> List<SoftBit> {
   soft.map(bit => if bit > 0 { one } else if bit < 0 { zero } else { 0 })
 }
 
-fn weak(frame: [u8], snr_db: F64, edit rng: random.Rng) -> List<SoftBit> {
-  channel.transmit(Encoder(frame.size, seed).encode_packet(frame), snr_db, edit rng)
-}
-
 fn combining() -> Receiver { Receiver(seed, 8188, round_limit: 32, combine_repeats: true) }
 
 // The reports that are ready by the stream's last bit. There can't be any others.
@@ -56,7 +51,7 @@ test "repeats aren't combined unless that's asked for" {
     and loses(second, 6512, 256)
 }
 
-test "either copy may be inverted, loud or faint" {
+test "two copies combine though either is inverted, loud or faint" {
   stream = each(
     heard_as(front(f), -128, 127) + back(f),
     heard_as(front(f), 1, -1) + heard_as(back(f), -1, 1),
@@ -67,21 +62,21 @@ test "either copy may be inverted, loud or faint" {
     and recovers(second, 6512, f)
 }
 
-test "a packet that's recovered by itself leaves the kept one alone" {
+test "a packet of another length that's recovered by itself leaves the kept one alone" {
   expect reports_of(front(f) + silence(5) + packet(call) + back(f)) is [first, second, third]
     and loses(first, 0, 256)
     and second == intact(6517, call)
     and recovers(third, 7173, f)
 }
 
-test "so does one of the same length" {
+test "another frame of the same length that's recovered by itself leaves the kept packet alone" {
   expect reports_of(front(f) + packet(g) + back(f)) is [first, second, third]
     and loses(first, 0, 256)
     and second == intact(6512, g)
     and recovers(third, 13_024, f)
 }
 
-test "so does one that's too long" {
+test "a packet that's too long leaves the kept one alone" {
   receiver = Receiver(seed, 256, combine_repeats: true)
   expect reports_of(front(f) + packet([0; 257]) + back(f), receiver) is [first, second, third]
     and loses(first, 0, 256)
@@ -109,7 +104,7 @@ test "nothing is kept once two copies have given a frame" {
     and loses(third, 13_024, 256)
 }
 
-test "nor once the kept packet's frame has come back by itself" {
+test "nothing is kept once the kept packet's frame has come back by itself" {
   expect reports_of(front(f) + packet(f) + back(f)) is [first, second, third]
     and loses(first, 0, 256)
     and second == intact(6512, f)
@@ -194,7 +189,7 @@ test "ending the stream drops the kept packet, and leaves the option on" {
   expect receiver.listen(front(f)) is [third] and recovers(third, 6512, f)
 }
 
-test "a copy that's cut short by its own repeat is still of use" {
+test "a copy that's cut short by its own repeat still combines with it" {
   expect reports_of(packet(f)[..256 + 1900] + back(f)) is [first, second]
     and loses(first, 0, 256)
     and recovers(second, 2156, f)
@@ -232,7 +227,7 @@ test "a combined packet doesn't hide one that cuts it, even one that it was abou
     and third == intact(6512 + start, "")
 }
 
-test "nor one whose lead-in is barely enough, and begins with the bit that it cuts" {
+test "a combined packet doesn't hide a barely readable lead-in that begins on its last bit" {
   var barely = packet(call)
   barely[116..256].fill(0)
   if (barely[0] > 0) != (packet(f)[6511] > 0) { barely = heard_as(barely, -32, 32) }

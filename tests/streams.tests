@@ -4,7 +4,7 @@ import random
 import turbo { Outcome, Receiver, Report, SoftBit }
 
 import ../codec/lead_in
-import ./air { all_reports, intact, packet, plain_body, plain_decode, seed, silence }
+import ./air { Stream, all_reports, intact, packet, plain_body, plain_decode, seed, silence }
 import ./forging { frame_that_sends }
 
 // The receiver's buffer is this small so that the streams fill it many times.
@@ -62,14 +62,6 @@ test "each noiseless packet comes back by its last bit, and nothing else does" (
 
 type Event = whole(Sent) | cut(Sent) | weak(Sent) | too_long | noise(Gap)
 type Events = List<Event> where it.size <= 6
-
-// `lead_ins` has the position and the frame size of each lead-in that's whole and noiseless.
-data Stream { soft: List<SoftBit> = [], lead_ins: List<(Int, Int)> = [] }
-
-fn Stream.add_packet(edit self, soft: [SoftBit], frame_size: Size) {
-  if soft.size >= 256 { @lead_ins.push((@soft.size, frame_size)) }
-  @soft.extend(soft)
-}
 
 fn stream_of(events: [Event], edit rng: random.Rng) -> Stream {
   var stream = Stream {}
