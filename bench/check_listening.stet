@@ -5,6 +5,7 @@ import turbo { Decoded, Encoder, Receiver, Report, SoftBit, max_frame_size }
 
 import ../codec/lead_in { LeadIn, read_lead_in, write_lead_in }
 import ../demo/channel
+import ../trials/traffic { listen_to_end }
 
 const seed = 73
 
@@ -21,8 +22,7 @@ fn main() {
 
 fn all_reports(stream: [SoftBit], combine_repeats: Bool = false) -> List<Report> {
   var receiver = Receiver(seed, max_frame_size, combine_repeats: combine_repeats)
-  reports = receiver.listen(stream)
-  reports + receiver.end_stream()
+  listen_to_end(edit receiver, stream)
 }
 
 // Only signs are read, and a noiseless packet counts as silence once it's recovered. So this

@@ -3,7 +3,7 @@
 
 import turbo
 
-import ./trial
+import ../trials/bare_frames
 
 const snrs_db = [-4.5, -4.0, -3.0, -2.0]
 
@@ -16,7 +16,7 @@ fn main() {
 
 fn check_row(size: turbo.FrameSize, sent: Size, most_lost: [Int; 4]) {
   for column, snr_db in snrs_db {
-    lost = sent - trial.rounds_of_survivors(size, sent, snr_db, :soft).size
+    lost = sent - bare_frames.rounds_of_survivors(size, sent, snr_db, :soft).size
     Console.print("{size} bytes at {snr_db} dB: lost {lost} of {sent}")
     if lost > most_lost[column] { panic("that's more than README.md says") }
   }

@@ -3,8 +3,9 @@
 import random
 import turbo
 
-import ../codec/lead_in { LeadIn, read_lead_in, write_lead_in }
+import ../codec/lead_in { LeadIn, lead_in_bits, read_lead_in, write_lead_in }
 import ../demo/channel
+import ../trials/traffic { listen_to_end }
 
 fn main() {
   var rng = random.new(1)
@@ -39,13 +40,8 @@ fn measure_crashes() {
   var receiver = turbo.Receiver(1, 256), rng = random.new(1), lost = 0
   for _ in 0..2000 {
     var soft = channel.transmit(encoder.encode_packet(rng.bytes(256)), 0.0, edit rng)
-    start = rng.between(0, 256 - 126)
-    for edit bit in soft[start..start + 126] {
-      bit = if rng.below(2) == 0 { 127 } else { -127 }
-    }
-
-    var reports = receiver.listen(soft)
-    reports += receiver.end_stream()
+    channel.disturb(edit soft[..lead_in_bits], 126, :random_signs(127), edit rng)
+    reports = listen_to_end(edit receiver, soft)
     if not reports.any(report => report.outcome is :decoded(_)) { lost += 1 }
   }
 

@@ -2,7 +2,7 @@
 
 import turbo
 
-import ./trial { Demodulator }
+import ../trials/bare_frames { Demodulator }
 
 fn main() {
   Console.print("bytes | Es/N0 dB | bits | lost | mean rounds")
@@ -15,7 +15,7 @@ fn main() {
 }
 
 fn measure(size: turbo.FrameSize, count: Size, snr_db: F64, demodulator: Demodulator) {
-  rounds = trial.rounds_of_survivors(size, count, snr_db, demodulator)
+  rounds = bare_frames.rounds_of_survivors(size, count, snr_db, demodulator)
   mean = if rounds.is_empty() { "-" } else { (F64(rounds.sum()) / F64(rounds.size)).to_fixed(1) }
   Console.print(
     "{size} | {snr_db} | {demodulator.name} | {count - rounds.size} of {count} | {mean}"

@@ -4,7 +4,9 @@
 import random
 import turbo { Encoder, FrameSize, Receiver, SoftBit }
 
+import ../codec/layout
 import ../demo/channel
+import ../trials/traffic { Traffic, listen_to_end }
 
 const count = 10_000
 const seed = 73
@@ -23,25 +25,17 @@ fn main() {
 // The packets are all in one stream, with noise between them, and half of them are inverted.
 fn measure(size: FrameSize, snr_db: F64, damage: Damage) {
   encoder = Encoder(size, seed)
-  var receiver = Receiver(seed, turbo.max_frame_size), rng = random.new(1)
-  var unreported = Map<u64, List<u8>>(), reports = List<turbo.Report>(), position = 0
+  var sent = Traffic {}, rng = random.new(1)
   for _ in 0..count {
     frame = rng.bytes(size)
-    gap = channel.noise(rng.below(500), 32.0 * channel.deviation_at(snr_db), edit rng)
-    inversion: u8 = if rng.below(2) == 0 { 0 } else { 0xff }
-    sent = encoder.encode_packet(frame).map(byte => byte ^ inversion)
-    var heard = gap + channel.transmit(sent, snr_db, edit rng)
-    inflict(damage, edit heard, 8 * turbo.coded_size(size), edit rng)
-
-    unreported[u64(position + gap.size)] = frame
-    position += heard.size
-    reports += receiver.listen(heard)
+    start = sent.soft.size
+    sent.send_at_random(encoder, frame, snr_db, edit rng)
+    inflict(damage, edit sent.soft[start..], layout.body_bits(size), edit rng)
   }
 
-  reports += receiver.end_stream()
-
-  var lost = 0, others = 0
-  for report in reports {
+  var receiver = Receiver(seed, turbo.max_frame_size)
+  var unreported = take sent.frames, lost = 0, others = 0
+  for report in listen_to_end(edit receiver, sent.soft) {
     if report.frame_size == size and unreported.swap_remove(report.position) is some(frame) {
       match report.outcome {
         :decoded(decoded) => if decoded.frame != frame { panic("a wrong frame came back") }
@@ -59,20 +53,13 @@ fn measure(size: FrameSize, snr_db: F64, damage: Damage) {
 // `heard` ends with a packet's body.
 fn inflict(damage: Damage, edit heard: [SoftBit], body_bits: Size, edit rng: random.Rng) {
   body_start = heard.size - body_bits
-  match damage {
-    :only_noise => {}
-    :hard_bits => for edit bit in heard {
-      bit = if bit > 0 { 32 } else { -32 }
-    }
-    :fade => replace_run(edit heard[body_start..], edit rng, percent: 30, strength: 0)
-    :crash => replace_run(edit heard[body_start..], edit rng, percent: 2, strength: 127)
+  (percent, strength) = match damage {
+    :only_noise => return
+    :hard_bits => return channel.harden(edit heard)
+    :fade => (30, i8(0))
+    :crash => (2, i8(127))
   }
-}
 
-fn replace_run(edit body: [SoftBit], edit rng: random.Rng, percent: Int, strength: i8) {
-  bits = (body.size * percent).ceil_div(100)
-  start = rng.between(0, body.size - bits)
-  for edit bit in body[start..start + bits] {
-    bit = if rng.below(2) == 0 { strength } else { -strength }
-  }
+  bits = (body_bits * percent).ceil_div(100)
+  channel.disturb(edit heard[body_start..], bits, :random_signs(strength), edit rng)
 }

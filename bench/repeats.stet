@@ -5,7 +5,7 @@
 import random
 import turbo { Encoder, Receiver, Report }
 
-import ../demo/channel
+import ../trials/traffic { Traffic, listen_to_end }
 
 const count = 2000
 const seed = 73
@@ -26,29 +26,26 @@ fn main() {
 // On this path a long packet nearly passes by itself, so its first try takes many rounds.
 fn check_long_repeats() {
   encoder = Encoder(2000, seed)
-  var stream = List<turbo.SoftBit>(), sent = Map<u64, List<u8>>(), rng = random.new(1)
+  var sent = Traffic {}, rng = random.new(1)
   for _ in 0..100 {
     frame = rng.bytes(2000)
-    for _ in 0..2 {
-      sent[u64(stream.size)] = frame
-      stream += channel.transmit(encoder.encode_packet(frame), -4.7, edit rng)
-    }
+    for _ in 0..2 { sent.send(encoder, frame, -4.7, edit rng) }
   }
 
   var by_default = Receiver(seed, turbo.max_frame_size, combine_repeats: true)
   var given_32 = Receiver(seed, turbo.max_frame_size, 32, combine_repeats: true)
-  reports = by_default.listen(stream)
+  reports = by_default.listen(sent.soft)
   recovered = count_frames(reports, sent)
   Console.print("{recovered} of 100 frames of 2,000 bytes come back at -4.7 dB")
   if recovered < 85 { panic("that's fewer than 85") }
-  if reports != given_32.listen(stream) { panic("those aren't the reports for a limit of 32") }
+  if reports != given_32.listen(sent.soft) { panic("those aren't the reports for a limit of 32") }
 
   var given_16 = Receiver(seed, turbo.max_frame_size, 16, combine_repeats: true)
-  if given_16.listen(stream).map(rounds_of).max() != 16 { panic("a limit of 16 wasn't kept") }
+  if given_16.listen(sent.soft).map(rounds_of).max() != 16 { panic("a limit of 16 wasn't kept") }
 
   var plain = Receiver(seed, turbo.max_frame_size)
   var plain_16 = Receiver(seed, turbo.max_frame_size, 16)
-  if plain.listen(stream) != plain_16.listen(stream) { panic("the plain default isn't 16") }
+  if plain.listen(sent.soft) != plain_16.listen(sent.soft) { panic("the plain default isn't 16") }
 }
 
 fn rounds_of(report: Report) -> Size {
@@ -63,26 +60,16 @@ fn rounds_of(report: Report) -> Size {
 // Returns the number of frames that come back with combining.
 fn measure(snr_db: F64, round_limit: Size) -> Size {
   encoder = Encoder(size, seed)
-  var plain = Receiver(seed, turbo.max_frame_size, round_limit), alone = List<Report>()
-  var combining = Receiver(seed, turbo.max_frame_size, round_limit, combine_repeats: true)
-  var combined = List<Report>(), sent = Map<u64, List<u8>>(), rng = random.new(1), position = 0
+  var sent = Traffic {}, rng = random.new(1)
   for _ in 0..count {
     frame = rng.bytes(size)
-    for _ in 0..2 {
-      gap = channel.noise(rng.below(500), 32.0 * channel.deviation_at(snr_db), edit rng)
-      inversion: u8 = if rng.below(2) == 0 { 0 } else { 0xff }
-      packet = encoder.encode_packet(frame).map(byte => byte ^ inversion)
-      heard = gap + channel.transmit(packet, snr_db, edit rng)
-
-      sent[u64(position + gap.size)] = frame
-      position += heard.size
-      alone += plain.listen(heard)
-      combined += combining.listen(heard)
-    }
+    for _ in 0..2 { sent.send_at_random(encoder, frame, snr_db, edit rng) }
   }
 
-  alone += plain.end_stream()
-  combined += combining.end_stream()
+  var plain = Receiver(seed, turbo.max_frame_size, round_limit)
+  var combining = Receiver(seed, turbo.max_frame_size, round_limit, combine_repeats: true)
+  alone = listen_to_end(edit plain, sent.soft)
+  combined = listen_to_end(edit combining, sent.soft)
   for index, report in alone {
     if report.outcome is :decoded(_) and combined[index] != report {
       panic("combining changed the report of a packet that comes back alone")
@@ -95,11 +82,11 @@ fn measure(snr_db: F64, round_limit: Size) -> Size {
 }
 
 // A frame counts once, even if both copies come back.
-fn count_frames(reports: [Report], sent: Map<u64, List<u8>>) -> Size {
+fn count_frames(reports: [Report], sent: Traffic) -> Size {
   var frames = Set<List<u8>>()
   for report in reports {
     :decoded(decoded) = report.outcome else continue
-    if sent.get(report.position) != decoded.frame { panic("a wrong frame came back") }
+    if sent.frames.get(report.position) != decoded.frame { panic("a wrong frame came back") }
     frames.add(decoded.frame)
   }
 

@@ -6,7 +6,9 @@
 import random
 import turbo { Encoder, FrameSize, Receiver, Report, SoftBit }
 
+import ../codec/lead_in { lead_in_bits }
 import ../demo/channel
+import ../trials/traffic { listen_to_end }
 
 const seed = 73
 const draws = 20_000
@@ -39,13 +41,11 @@ fn check_mistakes(earlier: Str, later: Str, snr_db: F64, unchecked: Size, betwee
   var mistakes = 0
   for draw in 0..draws {
     var receiver = combining(), rng = random.new(u64(draw))
-    first = channel.transmit(encoder.encode_packet(earlier), snr_db, edit rng)
-    last = channel.transmit(encoder.encode_packet(later), snr_db, edit rng)
-    var reports = receiver.listen(first)
-    reports += receiver.listen(clean)
-    reports += receiver.listen(last)
-    reports += receiver.end_stream()
-    start = first.size + clean.size
+    var stream = channel.transmit(encoder.encode_packet(earlier), snr_db, edit rng)
+    stream.extend(clean)
+    start = stream.size
+    stream += channel.transmit(encoder.encode_packet(later), snr_db, edit rng)
+    reports = listen_to_end(edit receiver, stream)
     mistakes += reports.count(report => report.position == start and has(report, earlier))
   }
 
@@ -59,14 +59,12 @@ fn check_repeats(size: FrameSize, snr_db: F64, percent_faded: Size, unchecked: S
   var rng = random.new(1), recovered = 0
   for _ in 0..frame_count {
     frame = rng.bytes(size)
-    var receiver = combining(), reports = List<Report>()
-    for _ in 0..2 {
-      reports += receiver.listen(
-        faded(encoder.encode_packet(frame), snr_db, percent_faded, edit rng)
-      )
-    }
+    packet = encoder.encode_packet(frame)
+    first = faded(packet, snr_db, percent_faded, edit rng)
+    second = faded(packet, snr_db, percent_faded, edit rng)
 
-    reports += receiver.end_stream()
+    var receiver = combining()
+    reports = listen_to_end(edit receiver, first + second)
     if reports.any(report => has(report, frame)) { recovered += 1 }
   }
 
@@ -77,10 +75,8 @@ fn check_repeats(size: FrameSize, snr_db: F64, percent_faded: Size, unchecked: S
 // One run of the body, at a random place, is the path's noise alone.
 fn faded(packet: [u8], snr_db: F64, percent: Size, edit rng: random.Rng) -> List<SoftBit> {
   var soft = channel.transmit(packet, snr_db, edit rng)
-  bits = (soft.size - 256) * percent / 100
-  start = rng.between(256, soft.size - bits)
-  noise = channel.noise(bits, 32.0 * channel.deviation_at(snr_db), edit rng)
-  soft[start..start + bits].copy_from(noise)
+  edit body = soft[lead_in_bits..]
+  channel.disturb(edit body, body.size * percent / 100, :path_noise(snr_db), edit rng)
   soft
 }
 

@@ -1,4 +1,4 @@
-// A simulated radio path, for the demo, the benchmark and the tests.
+// A simulated radio path, for the demo, the benchmarks and the tests.
 
 import random
 
@@ -20,6 +20,35 @@ pub fn deviation_at(snr_db: F64) -> F64 { (0.5 / 10.0.pow(snr_db / 10.0)).sqrt()
 // What the demodulator reports while nobody is sending.
 pub fn noise(bits: Size, deviation: F64, edit rng: random.Rng) -> List<turbo.SoftBit> {
   List.filled_by(bits, _ => i8((deviation * rng.normal()).round().to_int_clamped(-128, 127)))
+}
+
+// The noise that `transmit` adds, with no signal under it.
+pub fn path_noise(bits: Size, snr_db: F64, edit rng: random.Rng) -> List<turbo.SoftBit> {
+  noise(bits, 32.0 * deviation_at(snr_db), edit rng)
+}
+
+// Leaves just the signs, like a modem that can't say how sure it is.
+pub fn harden(edit soft: [turbo.SoftBit]) {
+  for edit bit in soft {
+    bit = if bit > 0 { 32 } else { -32 }
+  }
+}
+
+// What's heard in place of the signal. Random signs are a static crash at a strength of 127, and
+// silence at 0.
+pub type Disturbance = random_signs(i8) | path_noise(F64)
+
+// Replaces one run of this many bits, at a random place.
+pub fn disturb(edit soft: [turbo.SoftBit], bits: Size, kind: Disturbance, edit rng: random.Rng) {
+  start = rng.between(0, soft.size - bits)
+  heard = match kind {
+    :random_signs(strength) => {
+      List.filled_by(bits, _ => if rng.below(2) == 0 { strength } else { -strength })
+    }
+    :path_noise(snr_db) => path_noise(bits, snr_db, edit rng)
+  }
+
+  soft[start..start + bits].copy_from(heard)
 }
 
 // How many bits a receiver with no error correction would have got wrong.

@@ -4,6 +4,7 @@ import random
 import turbo { Decoded, Decoder, Encoder, FrameSize, Lost, Outcome, Receiver, Report, SoftBit }
 
 import ../demo/channel
+import ../trials/traffic { listen_to_end }
 
 pub const seed: u32 = 73
 pub const call = "CQ de N0CALL"
@@ -50,8 +51,7 @@ pub fn loses(report: Report, position: Size, frame_size: FrameSize) -> Bool {
 // Gives a new receiver the stream as one piece, and ends it.
 pub fn all_reports(stream: [SoftBit], largest_frame: FrameSize = 8188) -> List<Report> {
   var receiver = Receiver(seed, largest_frame)
-  reports = receiver.listen(stream)
-  reports + receiver.end_stream()
+  listen_to_end(edit receiver, stream)
 }
 
 // The bare frame in the packet that `soft` begins with, by README.md's format.

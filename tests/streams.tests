@@ -4,6 +4,7 @@ import random
 import turbo { Outcome, Receiver, Report, SoftBit }
 
 import ../codec/lead_in
+import ../trials/traffic { listen_to_end }
 import ./air { Stream, all_reports, intact, packet, plain_body, plain_decode, seed, silence }
 import ./forging { frame_that_sends }
 
@@ -112,10 +113,8 @@ test "silence at the start of a stream changes only the positions" (
   var rng = random.new(rng_seed)
   whole = stream_of([Event.whole(first)] + events, edit rng).soft
   for missed in [rng.below(141), rng.below(whole.size)] {
-    var at_once = receiver.listen(whole[missed..])
-    at_once += receiver.end_stream()
-    var delayed = receiver.listen(silence(gap) + whole[missed..])
-    delayed += receiver.end_stream()
+    at_once = listen_to_end(edit receiver, whole[missed..])
+    var delayed = listen_to_end(edit receiver, silence(gap) + whole[missed..])
     for edit report in delayed { report.position = report.position.saturating_sub(u64(gap)) }
     expect at_once == delayed
   }
@@ -170,8 +169,7 @@ test "each packet gets the answer that a decoder gives its body" (events: Events
   stream = stream_of(events, edit rng)
   round_limit = rng.below(20)
   var receiver = Receiver(seed, largest, round_limit)
-  early = receiver.listen(stream.soft)
-  reports = early + receiver.end_stream()
+  reports = listen_to_end(edit receiver, stream.soft)
   for (position, frame_size) in stream.lead_ins {
     outcome = plain_outcome(stream.soft[position..], frame_size, round_limit)
     expect reports.has(Report { position: u64(position), frame_size, outcome })

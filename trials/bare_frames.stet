@@ -19,11 +19,7 @@ pub fn rounds_of_survivors(
   for _ in 0..count {
     frame = rng.bytes(size)
     var heard = channel.transmit(encoder.encode(frame), snr_db, edit rng)
-    if demodulator is :hard {
-      for edit bit in heard {
-        bit = if bit > 0 { 32 } else { -32 }
-      }
-    }
+    if demodulator is :hard { channel.harden(edit heard) }
 
     decoded = decoder.decode(heard) catch turbo.Lost(_) { continue }
     if decoded.frame != frame { panic("a wrong frame passed its checksum") }
