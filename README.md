@@ -225,7 +225,7 @@ Two choices cost some frames, bare or in packets:
 ### Packets
 
 Of 10,000 packets in one stream, with noise between them and half of them inverted
-(bench/packet_losses.stet). There were no other reports.
+(tests/optimized/packet_losses.stet). There were no other reports.
 
 | Frame | Path | Missed | Lost |
 |-|-|-|-|
@@ -282,7 +282,7 @@ So halving `largest_frame` about doubles the speed, and ends the stream in a qua
 ### Repeats
 
 Frames that come back, of 2,000 that have 256 bytes and are each sent twice running, in white noise
-(bench/repeats.stet). At -5.5 dB, combining takes that from none to 93%.
+(tests/optimized/repeats.stet). At -5.5 dB, combining takes that from none to 93%.
 
 | Path | Without combining | With it, and a round limit of 16 | With it, and the default of 32 |
 |-|-|-|-|
@@ -304,7 +304,7 @@ Frames that come back, of 2,000 that have 256 bytes and are each sent twice runn
 **A wrong frame can still get through.** If the kept packet was nearly good enough, one with a
 similar frame can tip it over, and noise can make that one seem to bear the earlier frame out. Its
 report then has the earlier frame. Here's how often, in 200,000 draws of noise on two packets
-(bench/wrong_frames.stet, with more draws):
+(tests/optimized/wrong_frames.stet, with more draws):
 
 | Earlier frame | Later frame | Path | Without the rule | With it |
 |-|-|-|-|-|
@@ -403,7 +403,7 @@ copies are enough to give a frame.
 - That a frame with no wrong bits returns within 16 rounds if either parity was heard in full, at
   any strength. slow/every_length.stet tries that at every length.
 - That it loses no more frames than the table above says, on the same simulated noise
-  (test/losses.sh).
+  (tests/optimized/frame_losses.stet).
 - That each window gets the right evidence and its neighbors' scores, and that its answers go to
   the right bits. Whole turns are compared with a plain decoder, and whole rounds are run on
   noiseless frames.
@@ -414,20 +414,20 @@ copies are enough to give a frame.
 - That a hopeless frame stalls early.
 - That noiseless packets, back to back or with silence between, each come back once and in order,
   with no other report. The tests include frames whose bodies spell out lead-ins and whole packets,
-  and test/listening.sh reads the lead-in of every size, after every amount of silence. One step is
+  and tests/optimized/listening.stet reads the lead-in of every size, after every amount of silence. One step is
   proved: bits that agree with those recorded for a recovered packet give no lead-in that silence
   wouldn't.
 - That reports have the right positions, come in order and on time, and that no packet hides
   another, on generated streams of whole, cut, weak and overlong packets.
 - That silence at the start of a stream changes only the positions, on the same streams, begun at
   any bit.
-- That at most 1% of packets are missed or lost on each path above (test/packet_losses.sh), and that
+- That at most 1% of packets are missed or lost on each path above (tests/optimized/packet_losses.stet), and that
   noise, silence and a stuck carrier give no frames.
 - That combining brings back at least four in five frames at -5.5 dB, and 85 of 100 frames of 2,000
-  bytes at -4.7 dB (test/repeats.sh), and that a packet that's too long leaves the kept one alone.
+  bytes at -4.7 dB (tests/optimized/repeats.stet), and that a packet that's too long leaves the kept one alone.
   Whole streams of damaged copies are compared with a plain version of the rules.
 - That bearing a frame out takes two to one in each part, makes the wrong frames above at least five
-  times rarer, and costs at most 2% of the true repeats in the table (test/wrong_frames.sh).
+  times rarer, and costs at most 2% of the true repeats in the table (tests/optimized/wrong_frames.stet).
 - That a packet matches samples from a separate program that follows the format above.
 - That the package can be added to a new program, where the examples above run (test/add.sh).
 

@@ -1,11 +1,10 @@
-// Measures how many frames come back when each is sent twice running, and fails if combining
-// recovers fewer than four in five at -5.5 dB, or too few long ones at the default round limit.
-// test/repeats.sh runs it.
+// Sends each frame twice running. Fails if combining recovers fewer than four in five at -5.5 dB,
+// or too few long ones at the default round limit.
 
 import random
 import turbo { Encoder, Receiver, Report }
 
-import ../trials/traffic { Traffic, listen_to_end }
+import ../../trials/traffic { Traffic, listen_to_end }
 
 const count = 2000
 const seed = 73
@@ -17,7 +16,7 @@ fn main() {
   Console.print("Es/N0 dB | round limit | come back alone | with combining, of {count} frames")
   for snr_db in [-4.5, -5.0, -5.5, -6.0] {
     for round_limit in [turbo.default_round_limit, 32] {
-      recovered = measure(snr_db, round_limit)
+      recovered = compare_receivers(snr_db, round_limit)
       if snr_db == -5.5 and 5 * recovered < 4 * count { panic("that's fewer than four in five") }
     }
   }
@@ -58,7 +57,7 @@ fn rounds_of(report: Report) -> Size {
 
 // The packets are all in one stream, with noise between them, and half of them are inverted.
 // Returns the number of frames that come back with combining.
-fn measure(snr_db: F64, round_limit: Size) -> Size {
+fn compare_receivers(snr_db: F64, round_limit: Size) -> Size {
   encoder = Encoder(size, seed)
   var sent = Traffic {}, rng = random.new(1)
   for _ in 0..count {

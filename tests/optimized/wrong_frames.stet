@@ -1,14 +1,14 @@
-// Measures the rule that a packet has to bear out a frame from combining: how many wrong frames get
-// through it, and how many true repeats it costs. test/wrong_frames.sh runs it.
+// Tests the rule that a packet has to bear out a frame from combining. Fails if too many wrong
+// frames get through it, or it costs too many true repeats.
 //
 // Each `unchecked` is the count on the same noise from a receiver that combines without that rule.
 
 import random
 import turbo { Encoder, FrameSize, Receiver, Report, SoftBit }
 
-import ../codec/lead_in { lead_in_bits }
-import ../demo/channel
-import ../trials/traffic { listen_to_end }
+import ../../codec/lead_in { lead_in_bits }
+import ../../demo/channel
+import ../../trials/traffic { listen_to_end }
 
 const seed = 73
 const draws = 20_000

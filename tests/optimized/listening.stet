@@ -1,11 +1,11 @@
-// The checks of a receiver that take millions of bits. test/listening.sh runs them.
+// The tests of a receiver that take millions of bits.
 
 import random
 import turbo { Decoded, Encoder, Receiver, Report, SoftBit, max_frame_size }
 
-import ../codec/lead_in { LeadIn, read_lead_in, write_lead_in }
-import ../demo/channel
-import ../trials/traffic { listen_to_end }
+import ../../codec/lead_in { LeadIn, read_lead_in, write_lead_in }
+import ../../demo/channel
+import ../../trials/traffic { listen_to_end }
 
 const seed = 73
 

@@ -1,9 +1,9 @@
 // Fails if more frames are lost than README.md's table says, on the same frames and the same noise
-// that it was measured with. test/losses.sh runs it.
+// that it was measured with.
 
 import turbo
 
-import ../trials/bare_frames
+import ../../trials/bare_frames
 
 const snrs_db = [-4.5, -4.0, -3.0, -2.0]
 

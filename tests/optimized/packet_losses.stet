@@ -1,12 +1,11 @@
-// Measures how many packets a receiver misses or loses on README.md's paths, and fails if that's
-// over 1%. test/packet_losses.sh runs it.
+// Fails if a receiver misses or loses more than 1% of packets on any of README.md's paths.
 
 import random
 import turbo { Encoder, FrameSize, Receiver, SoftBit }
 
-import ../codec/layout
-import ../demo/channel
-import ../trials/traffic { Traffic, listen_to_end }
+import ../../codec/layout
+import ../../demo/channel
+import ../../trials/traffic { Traffic, listen_to_end }
 
 const count = 10_000
 const seed = 73
@@ -15,15 +14,15 @@ type Damage = only_noise | hard_bits | fade | crash
 
 fn main() {
   Console.print("bytes | Es/N0 dB | damage | missed | lost | other reports, of {count} packets")
-  measure(256, -4.0, :only_noise)
-  measure(16, -3.0, :only_noise)
-  measure(256, -2.0, :hard_bits)
-  measure(256, 0.0, :fade)
-  measure(256, 0.0, :crash)
+  check_path(256, -4.0, :only_noise)
+  check_path(16, -3.0, :only_noise)
+  check_path(256, -2.0, :hard_bits)
+  check_path(256, 0.0, :fade)
+  check_path(256, 0.0, :crash)
 }
 
 // The packets are all in one stream, with noise between them, and half of them are inverted.
-fn measure(size: FrameSize, snr_db: F64, damage: Damage) {
+fn check_path(size: FrameSize, snr_db: F64, damage: Damage) {
   encoder = Encoder(size, seed)
   var sent = Traffic {}, rng = random.new(1)
   for _ in 0..count {
