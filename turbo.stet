@@ -344,6 +344,7 @@ fn received(soft: [SoftBit], frame_size: FrameSize, parity: layout.Span) -> Rece
 
 fn block_part(soft: [SoftBit], frame_size: FrameSize) -> [SoftBit] {
   require soft.size == layout.body_bits(frame_size)
+  claim result == soft[8 * frame_size + 40..16 * frame_size + 72]
 
   block = layout.block_span(frame_size)
   soft[block.start..block.end]

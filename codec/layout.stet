@@ -41,7 +41,11 @@ pub fn tail_start(parity: Span) -> Size {
 }
 
 // The number of bits in a whole transmission, and so in a packet's body.
-pub fn body_bits(frame_size: FrameSize) -> Size { second_parity_span(frame_size).end }
+pub fn body_bits(frame_size: FrameSize) -> Size {
+  claim result == 24 * frame_size + 112
+
+  second_parity_span(frame_size).end
+}
 
 pub fn coded_size(frame_size: FrameSize) -> Size { body_bits(frame_size) / 8 }
 
