@@ -12,18 +12,20 @@ stet new "$scratch/station" tool empty
 cd "$scratch/station"
 stet add "$package" radio/turbo  # This exits with 3 if the package isn't ready.
 
-check_example() {
-  awk -v wanted="$1" '/^```/ { inside = ($0 == "```stet" && ++seen == wanted); next } inside' \
-    "$package/README.md" > src/main.stet
+# Prints README.md's code block in the language $1 that has the number $2.
+readme_block() {
+  awk -v language="$1" -v wanted="$2" \
+    '/^```/ { inside = ($0 == "```" language && ++seen == wanted); next } inside' \
+    "$package/README.md"
+}
+
+for example in 1 2 3; do
+  readme_block stet $example > src/main.stet
   stet prove
 
   printed=$(stet run)
-  if [ "$printed" != "$2" ]; then
-    echo "README.md's example $1 printed: $printed" >&2
+  if [ "$printed" != "$(readme_block text $example)" ]; then
+    echo "README.md's example $example printed: $printed" >&2
     exit 1
   fi
-}
-
-check_example 1 "12 bytes at bit 5: CQ de N0CALL, in round 1"
-check_example 2 "CQ de N0CALL, at bit 656"
-check_example 3 "CQ de N0CALL, in round 1"
+done

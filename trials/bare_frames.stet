@@ -1,4 +1,4 @@
-// The experiment behind README.md's loss rates, for the benchmark and for the test of those rates.
+// The experiment behind MEASUREMENTS.md's loss rates for bare frames, for their benchmark and test.
 
 import random
 import turbo

@@ -1,5 +1,5 @@
-// Fails if more frames are lost than README.md's table says, on the same frames and the same noise
-// that it was measured with.
+// Fails if more frames are lost than MEASUREMENTS.md's table says, on the same frames and the same
+// noise that it was measured with.
 
 import turbo
 
@@ -18,6 +18,6 @@ fn check_row(size: turbo.FrameSize, sent: Size, most_lost: [Int; 4]) {
   for column, snr_db in snrs_db {
     lost = sent - bare_frames.rounds_of_survivors(size, sent, snr_db, :soft).size
     Console.print("{size} bytes at {snr_db} dB: lost {lost} of {sent}")
-    if lost > most_lost[column] { panic("that's more than README.md says") }
+    if lost > most_lost[column] { panic("that's more than MEASUREMENTS.md says") }
   }
 }

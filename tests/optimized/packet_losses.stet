@@ -1,4 +1,4 @@
-// Fails if a receiver misses or loses more than 1% of packets on any of README.md's paths.
+// Fails if a receiver misses or loses more than 1% of packets on any of MEASUREMENTS.md's paths.
 
 import random
 import turbo { Encoder, FrameSize, Receiver, SoftBit }
