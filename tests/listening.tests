@@ -1,7 +1,18 @@
 import random
 import turbo { Decoded, Encoder, Lost, Receiver, Report }
 
+import ../trials/stretch
 import ./air { all_reports, call, intact, loses, packet, recovers, seed, silence }
+
+// Gives a receiver one bit at a time, and returns each report with the number of bits that it took.
+fn arrivals(edit receiver: Receiver, stream: [i8]) -> List<(Int, Report)> {
+  var arrived = List<(Int, Report)>()
+  for at, bit in stream {
+    for report in receiver.listen([bit]) { arrived.push((at + 1, report)) }
+  }
+
+  arrived
+}
 
 test "a packet is reported by its last bit, whether it comes bit by bit or in one piece" {
   stream = silence(5) + packet(call)
@@ -12,6 +23,21 @@ test "a packet is reported by its last bit, whether it comes bit by bit or in on
   }
 
   expect reports == [intact(5, call)]
+  expect receiver.end_stream() == []
+}
+
+test "a faded packet after noise is reported at its last bit, and at no other" {
+  var receiver = Receiver(seed, 256)
+  decoded = Decoded { frame: stretch.frame, rounds: 1 }
+  expect arrivals(edit receiver, stretch.with_gap(5))
+    == [(6517, Report { position: 5, frame_size: 256, outcome: :decoded(decoded) })]
+  expect receiver.end_stream() == []
+}
+
+test "a packet that's too long is reported at its lead-in's last bit, and at no other" {
+  var receiver = Receiver(seed, 255)
+  expect arrivals(edit receiver, stretch.with_gap(5))
+    == [(261, Report { position: 5, frame_size: 256, outcome: :too_long })]
   expect receiver.end_stream() == []
 }
 
@@ -103,13 +129,9 @@ test "a stream that begins 141 bits into a lead-in misses that packet" {
 
 test "a packet that's too long and began before the stream is reported at its lead-in's end" {
   stream = packet(call)[100..] + packet("A")
-  var receiver = Receiver(seed, 11), arrivals = List<(Int, Report)>()
-  for at, bit in stream {
-    for report in receiver.listen([bit]) { arrivals.push((at + 1, report)) }
-  }
-
+  var receiver = Receiver(seed, 11)
   too_long = Report { position: 0, frame_size: 12, outcome: :too_long }
-  expect arrivals == [(156, too_long), (stream.size, intact(556, "A"))]
+  expect arrivals(edit receiver, stream) == [(156, too_long), (stream.size, intact(556, "A"))]
   expect receiver.end_stream() == []
 }
 

@@ -5,6 +5,7 @@ import turbo { Decoded, Encoder, Receiver, Report, SoftBit, max_frame_size }
 
 import ../../codec/lead_in { LeadIn, read_lead_in, write_lead_in }
 import ../../demo/channel
+import ../../trials/stretch
 import ../../trials/traffic { listen_to_end }
 
 const seed = 73
@@ -12,6 +13,9 @@ const seed = 73
 fn main() {
   check_every_lead_in()
   check_empty_air()
+  check_steady_traffic(gap: 5, times: 600, piece_size: 64, combine_repeats: false)
+  check_steady_traffic(gap: 5, times: 600, piece_size: 4096, combine_repeats: true)
+  check_steady_traffic(gap: 60_000, times: 80, piece_size: 64, combine_repeats: false)
   check_longest_packet_crosses_weak_paths()
   check_longest_packet_survives_a_late_start()
   check_longest_copies_combine()
@@ -57,6 +61,24 @@ fn check_empty_air() {
     if not all_reports(List.filled(1_000_000, i8(level))).is_empty() {
       panic("a steady {level} gave a report")
     }
+  }
+}
+
+fn check_steady_traffic(gap: Size, times: Size, piece_size: Size, combine_repeats: Bool) {
+  soft = stretch.with_gap(gap)
+  var receiver = Receiver(seed, 256, combine_repeats: combine_repeats), reports = List<Report>()
+  for _ in 0..times {
+    for piece in soft.chunks(piece_size) { reports += receiver.listen(piece) }
+  }
+
+  expected = List.filled_by(times, index => Report {
+    position: u64(gap + index * (gap + 6512)),
+    frame_size: 256,
+    outcome: :decoded(Decoded { frame: stretch.frame, rounds: 1 }),
+  })
+
+  if reports != expected or not receiver.end_stream().is_empty() {
+    panic("packets {gap} bits apart, in pieces of {piece_size}, gave the wrong reports")
   }
 }
 
