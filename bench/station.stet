@@ -5,21 +5,27 @@ import turbo { Receiver }
 
 import ../trials/stretch
 
-table Load  | gap: Size | times: Size | piece_size: Size | combine_repeats: Bool {
-  packets   | 5         | 600         | 64               | false
-  combining | 5         | 600         | 4096             | true
-  noise     | 60_000    | 80          | 64               | false
+// Each load repeats a `gap` of noise and the first `sent` of a packet's 6,512 bits.
+table Load   | gap: Size | sent: Size | times: Size | piece: Size | accepts: Size | combines: Bool {
+  packets    | 5         | 6512       | 600         | 64          | 256           | false
+  combining  | 5         | 6512       | 600         | 4096        | 256           | true
+  noise      | 60_000    | 6512       | 80          | 64          | 256           | false
+  bit_by_bit | 5         | 6512       | 100         | 1           | 256           | false
+  too_long   | 5         | 6512       | 100         | 64          | 255           | false
+  lost       | 6000      | 1000       | 100         | 64          | 256           | false
+  retried    | 6000      | 1000       | 100         | 64          | 256           | true
+  flood      | 0         | 256        | 200         | 64          | 256           | false
 }
 
 fn main() {
   [name] = Env.args() else panic("name one load")
   load = Load.from_name("{name}") else panic("there's no such load")
-  soft = stretch.with_gap(load.gap)
+  soft = stretch.with_gap(load.gap)[..load.gap + load.sent]
 
-  var receiver = Receiver(stretch.seed, 256, combine_repeats: load.combine_repeats)
+  var receiver = Receiver(stretch.seed, load.accepts, combine_repeats: load.combines)
   var reports = 0
   for _ in 0..load.times {
-    for piece in soft.chunks(load.piece_size) { reports += receiver.listen(piece).size }
+    for piece in soft.chunks(load.piece) { reports += receiver.listen(piece).size }
   }
 
   // A program that never ends its stream can get different machine code for `listen`.

@@ -28,9 +28,14 @@ check() {
   fi
 }
 
-# Each budget is what the load took at commit ed80088.
+# Each budget is what the load took at commit ed80088, the first three in the owner's program.
 check packets 2382
 check combining 2378
 check noise 2162
+check bit_by_bit 439
+check too_long 293
+check lost 469
+check retried 636
+check flood 442
 
 exit $status
