@@ -96,6 +96,9 @@ fn Receiver.hear(edit self, bit: SoftBit) -> List<Report> {
   claim every report in result { is_within_limit_and_fits_its_packet(report, @settings) }
 
   @scanner.hear(bit)
+
+  // Few bits give a report, and calling `collect_reports` for every one would slow listening.
+  if next_to_report(@scanner, @settings, has_ended: false) is none { return [] }
   collect_reports(edit @scanner, edit @combiner, @settings, has_ended: false)
 }
 
@@ -116,6 +119,15 @@ pub fn Receiver.end_stream(edit self) -> List<Report> {
   @scanner = Scanner(@settings.largest_frame)
   if @combiner is not none { @combiner = Combiner {} }
   reports
+}
+
+// The found packet's lead-in, unless that packet has to wait for the rest of its body.
+fn next_to_report(scanner: Scanner, settings: Settings, has_ended: Bool) -> LeadIn? {
+  found = try scanner.found
+  is_ready = has_ended
+    or found.frame_size > settings.largest_frame
+    or scanner.backlog() >= packet_bits(found.frame_size)
+  if is_ready { found } else { none }
 }
 
 // Reports packets until there are no more, or one has to wait for the rest of its body.
@@ -147,7 +159,7 @@ fn collect_reports(
 
   var reports = List<Report>()
   spec var as_alone: [Report] = []
-  while scanner.found is some(found) {
+  while next_to_report(scanner, settings, has_ended) is some(found) {
     decreases scanner.backlog()
     invariant every report in reports { is_within_limit_and_fits_its_packet(report, settings) }
     invariant is_no_worse(reports, as_alone), combiner is not none or reports == as_alone
@@ -161,10 +173,8 @@ fn collect_reports(
 
     outcome: Outcome = if found.frame_size > settings.largest_frame {
       :too_long
-    } else if has_ended or scanner.backlog() >= packet_bits(found.frame_size) {
-      receive_packet(edit scanner, edit combiner, found, settings)
     } else {
-      break
+      receive_packet(edit scanner, edit combiner, found, settings)
     }
 
     reports.push(Report { position: scanner.position, frame_size: found.frame_size, outcome })
