@@ -34,6 +34,8 @@ None.
 15. A frame from combining is always borne out by its report's own packet, by README.md's rule.
 16. At the same round limit, a packet that comes back without combining comes back with it, with the
     same report.
+17. Listening costs my program at most 0.5% more instructions than it did at commit ed80088, on the
+    loads that test/listening_cost.sh lists.
 
 ## Other rules
 - A round's confidence has two measures, each added up over both decoders: the strength of their

@@ -292,6 +292,8 @@ These are only tested:
 - Silence at the start of a stream changes only the positions.
 - At most 1% of packets are missed or lost on each of the five paths in MEASUREMENTS.md. Noise,
   silence and a stuck carrier give no frames.
+- Listening keeps to a budget of instructions on eight loads, from noise to a flood of lead-ins.
+  That test is skipped without valgrind and an x86-64 processor with AVX2.
 
 ### Combining
 
